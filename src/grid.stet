@@ -1,0 +1,76 @@
+// The squares of a yard, and the ways that a ball can turn on them.
+
+pub const width = 7
+pub const height = 5
+
+pub type Column = Int where 0 <= it < width
+pub type Row = Int where 0 <= it < height
+
+// Column 0 is at the west edge, and row 0 is at the north edge.
+pub data Square { column: Column, row: Row }
+
+pub table Heading | arrow: Char | column_step: Int | row_step: Int {
+  north           | '^'         | 0                | -1
+  east            | '>'         | 1                | 0
+  south           | 'v'         | 0                | 1
+  west            | '<'         | -1               | 0
+}
+
+// The two ways that a deflector can stand.
+pub table Slant | symbol: Char {
+  rising        | '/'
+  falling       | '\\'
+}
+
+pub table Heading.turned_right(self) -> Heading {
+  :north => :east
+  :east  => :south
+  :south => :west
+  :west  => :north
+}
+
+pub fn Heading.reversed(self) -> Heading { @turned_right().turned_right() }
+
+pub table deflect(slant: Slant, heading: Heading) -> Heading {
+  :rising  | :north => :east
+  :rising  | :east  => :north
+  :rising  | :south => :west
+  :rising  | :west  => :south
+  :falling | :north => :west
+  :falling | :east  => :south
+  :falling | :south => :east
+  :falling | :west  => :north
+}
+
+// Returns none at the edge of the yard.
+pub fn Square.neighbor(self, heading: Heading) -> Square? {
+  Square {
+    column: try Column.of(@column + heading.column_step),
+    row: try Row.of(@row + heading.row_step),
+  }
+}
+
+pub fn column_letter(column: Column) -> Char { Char(u8('a') + u8(column)) }
+
+// The north-west corner is "a1".
+pub fn Square.name(self) -> Text { "{column_letter(@column)}{@row + 1}" }
+
+pub fn Square.from_name(name: Str) -> Square? {
+  [letter, digit] = name.bytes else return none
+  Square { column: try Column.of(Int(letter) - Int('a')), row: try Row.of(Int(digit) - Int('1')) }
+}
+
+test "a square's name reads back" (square: Square) {
+  expect Square.from_name(square.name()) == square
+}
+
+test "a name outside the yard is no square" {
+  expect Square.from_name(each("", "a", "a0", "a6", "h1", "a11", "é")) is none
+}
+
+test "a step back undoes a step" (square: Square, heading: Heading) {
+  if square.neighbor(heading) is some(next) { expect next.neighbor(heading.reversed()) == square }
+}
+
+expect Square { column: 0, row: 0 }.neighbor(:north) is none
+expect Square { column: 2, row: 2 }.neighbor(:south)?.name() == "c4"

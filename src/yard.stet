@@ -1,0 +1,79 @@
+// What stands in a yard before the player touches it.
+import ./grid { Slant, Square }
+
+// How many days a hoop sends a ball: back if it's negative, and forward if it's positive.
+pub type Shift = Int where -28 <= it <= 28 and it != 0
+
+pub data Hoop { letter: Char, square: Square, shift: Shift }
+
+pub fn Hoop.sends_back(self) -> Bool { @shift < 0 }
+
+pub type Tile = grass | pond | post | deflector(Slant) | hoop(Hoop) | thrower | catcher
+
+pub fn Tile.symbol(self) -> Char {
+  match self {
+    :grass => '.'
+    :pond => '~'
+    :post => '#'
+    :deflector(slant) => slant.symbol
+    :hoop(hoop) => hoop.letter
+    :thrower => 'T'
+    :catcher => 'C'
+  }
+}
+
+pub type Yard {
+  // Any square that isn't listed is grass.
+  features: Map<Square, Tile>,
+  pub readonly thrower: Square,
+  pub readonly hoops: List<Hoop>,
+  pub readonly deflector_limit: Size,
+}
+
+// Builds a yard from rows of symbols with spaces between them, and the shift of each hoop's letter.
+// Pictures are part of the program, so a mistake in one is a bug.
+pub fn Yard.new(picture: [Str], shifts: [(Char, Shift)], deflector_limit: Size) -> Yard {
+  require picture.size == grid.height
+
+  var features = Map<Square, Tile>(), hoops = List<Hoop>()
+  var thrower: Square? = none
+  for row, line in picture {
+    for column, symbol in line.replace(" ", "").char_list() {
+      square = Square { column, row }
+      tile = read_tile(symbol, square, shifts)
+      if tile is :hoop(hoop) { hoops.push(hoop) }
+      if tile is :thrower { thrower = square }
+      if tile is not :grass { features[square] = tile }
+    }
+  }
+
+  hoops.sort_by(hoop => hoop.letter)
+  Yard { features, thrower: thrower else panic("a yard needs a thrower"), hoops, deflector_limit }
+}
+
+fn read_tile(symbol: Char, square: Square, shifts: [(Char, Shift)]) -> Tile {
+  match symbol {
+    '.' => :grass
+    '~' => :pond
+    '#' => :post
+    '/' => :deflector(:rising)
+    '\\' => :deflector(:falling)
+    'T' => :thrower
+    'C' => :catcher
+    else => {
+      (letter, shift) = shifts.first_where(pair => pair.0 == symbol) else panic("unknown symbol")
+      :hoop(Hoop { letter, square, shift })
+    }
+  }
+}
+
+pub fn Yard.tile(self, square: Square) -> Tile { @features.get(square) else :grass }
+
+test "a yard holds what its picture shows" (square: Square) {
+  picture = ["Y......", `.T./\..`, "...~#..", "..X....", "......C"]
+  yard = Yard(picture, [('X', -3), ('Y', 2)], 1)
+  expect yard.tile(square).symbol() == picture[square.row].char_list()[square.column]
+  expect yard.thrower.name() == "b2"
+  expect yard.hoops.map(hoop => "{hoop.letter} {hoop.square.name()} {hoop.shift}")
+    == ["X c4 -3", "Y a1 2"]
+}
