@@ -1,0 +1,92 @@
+// What the player chooses in a yard: the deflectors, the throw and the arrivals from the future.
+import ./calendar { ThrowDay }
+import ./grid { Heading, Slant, Square }
+import ./yard { Hoop, Tile, Yard }
+
+pub data Throw { day: ThrowDay, heading: Heading }
+
+// A ball coming out of a hoop. A departure is described by the arrival that it makes, so the two
+// match when they're equal. That's also why the day may be outside the calendar.
+pub data Arrival { day: Int, hoop: Hoop, heading: Heading }
+
+// Arrivals are ordered by day, then by hoop, and then clockwise from north.
+pub fn Arrival.order(self) -> (Int, Char, Int) { (@day, @hoop.letter, Int(@heading)) }
+
+pub type Refusal =
+  | not_grass
+  | no_deflector_left
+  | no_deflector_there
+  | no_such_hoop
+  | hoop_sends_forward
+  | already_declared
+  | not_declared
+
+pub type Plan {
+  pub readonly yard: Yard,
+  pub readonly deflectors: Map<Square, Slant> = Map(),
+  pub readonly throw: Throw? = none,
+  pub readonly arrivals: List<Arrival> = [],
+}
+  // The player has only the yard's deflectors, and they cover nothing but grass.
+  claim @deflectors.size <= @yard.deflector_limit
+  claim every square, _ in @deflectors { @yard.tile(square) is :grass }
+
+  // Each arrival is from the future, on a day that gets played, and is declared once.
+  claim every arrival in @arrivals {
+    arrival.hoop.shift < 0 and calendar.first_day <= arrival.day <= calendar.last_day
+  }
+  claim every arrival in @arrivals { @arrivals.count(other => other == arrival) == 1 }
+
+pub fn Plan.new(take yard: Yard) -> Plan { Plan { yard } }
+
+// What stands on a square, including the player's deflectors.
+pub fn Plan.tile(self, square: Square) -> Tile {
+  if @deflectors.get(square) is some(slant) { :deflector(slant) } else { @yard.tile(square) }
+}
+
+pub fn Plan.aim(edit self, throw: Throw) { @throw = throw }
+
+// Placing a deflector on one of the player's own turns it.
+pub fn Plan.place(edit self, square: Square, slant: Slant) {
+  claim succeeds
+    == (@yard.tile(square) is :grass
+      and ((old @deflectors).has(square) or (old @deflectors).size < @yard.deflector_limit))
+  claim if succeeds { @deflectors.get(square) == slant }
+  claim if fails { identical(self, old self) }
+
+  if @yard.tile(square) is not :grass { fail Refusal.not_grass }
+  if not @deflectors.has(square) and @deflectors.size >= @yard.deflector_limit {
+    fail Refusal.no_deflector_left
+  }
+
+  @deflectors[square] = slant
+}
+
+pub fn Plan.remove(edit self, square: Square) {
+  claim not @deflectors.has(square)
+  claim if fails { identical(self, old self) }
+
+  if not @deflectors.has(square) { fail Refusal.no_deflector_there }
+  _ = @deflectors.swap_remove(square)
+}
+
+pub fn Plan.declare(edit self, day: calendar.Day, letter: Char, heading: Heading) {
+  claim if fails { identical(self, old self) }
+
+  arrival = Arrival { day, hoop: @hoop(letter), heading }
+  if not arrival.hoop.sends_back() { fail Refusal.hoop_sends_forward }
+  if @arrivals.has(arrival) { fail Refusal.already_declared }
+  @arrivals.push(arrival)
+}
+
+pub fn Plan.retract(edit self, day: calendar.Day, letter: Char, heading: Heading) {
+  claim if fails { identical(self, old self) }
+
+  arrival = Arrival { day, hoop: @hoop(letter), heading }
+  if not @arrivals.has(arrival) { fail Refusal.not_declared }
+  @arrivals.retain(other => other != arrival)
+}
+
+fn Plan.hoop(self, letter: Char) -> Hoop {
+  @yard.hoops.first_where(hoop => hoop.letter == letter) else fail Refusal.no_such_hoop
+}
