@@ -1,0 +1,116 @@
+// Reads the lines that the player types.
+import ./calendar { Day, ThrowDay }
+import ./grid { Heading, Slant, Square }
+import ./plan { Plan, Throw }
+
+// An arrival as the player names it. The yard may have no such hoop.
+pub data Declaration { day: Day, letter: Char, heading: Heading }
+
+pub type Change =
+  | throw(Throw)
+  | place(Square, Slant)
+  | remove(Square)
+  | declare(Declaration)
+  | retract(Declaration)
+  | clear
+
+pub type Command =
+  | change(Change)
+  | play
+  | look
+  | hint
+  | solution
+  | yards
+  | yard(Int)
+  | next
+  | rules
+  | help
+  | quit
+
+pub table Mistake | message: Str {
+  unknown         | "I don't know that one. Type help for the commands."
+  bad_throw       | "Give a day and a direction, as in: throw 12 east"
+  bad_place       | `Give a square and a slant, / or \, as in: place c4 /`
+  bad_remove      | "Give a square, as in: remove c4"
+  bad_declare     | "Give a day, a hoop and a direction, as in: declare 7 X east"
+  bad_retract     | "Give a day, a hoop and a direction, as in: retract 7 X east"
+  bad_yard        | "Give the yard's number, as in: yard 2"
+  bad_throw_day   | "You can only throw on day 12, 13 or 14."
+  bad_day         | "A day is a number from 1 to 28."
+  bad_square      | "The squares run from a1 to g5."
+  bad_slant       | `A deflector's slant is / or \.`
+  bad_hoop        | "A hoop is named by its letter, such as X."
+  bad_heading     | "The directions are north, east, south and west, or n, e, s and w."
+}
+
+pub fn parse(line: Str) -> Command {
+  lower = line.lower_ascii()
+  match lower.words().list() {
+    ["throw", day, heading] =>
+      :change(:throw(Throw { day: parse_throw_day(day), heading: parse_heading(heading) }))
+    ["throw", ..] => fail Mistake.bad_throw
+    ["place", square, slant] => :change(:place(parse_square(square), parse_slant(slant)))
+    ["place", ..] => fail Mistake.bad_place
+    ["remove", square] => :change(:remove(parse_square(square)))
+    ["remove", ..] => fail Mistake.bad_remove
+    ["declare", day, hoop, heading] => :change(:declare(parse_declaration(day, hoop, heading)))
+    ["declare", ..] => fail Mistake.bad_declare
+    ["retract", day, hoop, heading] => :change(:retract(parse_declaration(day, hoop, heading)))
+    ["retract", ..] => fail Mistake.bad_retract
+    ["yard", number] => :yard(number.to_int() else fail Mistake.bad_yard)
+    ["yard", ..] => fail Mistake.bad_yard
+    ["clear"] => :change(:clear)
+    ["play"] => :play
+    ["look"] => :look
+    ["hint"] => :hint
+    ["solution"] => :solution
+    ["yards"] => :yards
+    ["next"] => :next
+    ["rules"] => :rules
+    ["help"] => :help
+    ["quit"] => :quit
+    else => fail Mistake.unknown
+  }
+}
+
+fn parse_throw_day(word: Str) -> ThrowDay {
+  ThrowDay.of(word.to_int() else fail Mistake.bad_throw_day) else fail Mistake.bad_throw_day
+}
+
+fn parse_declaration(day: Str, hoop: Str, heading: Str) -> Declaration {
+  Declaration { day: parse_day(day), letter: parse_letter(hoop), heading: parse_heading(heading) }
+}
+
+fn parse_day(word: Str) -> Day {
+  Day.of(word.to_int() else fail Mistake.bad_day) else fail Mistake.bad_day
+}
+
+fn parse_letter(word: Str) -> Char {
+  [letter] = word.upper_ascii().char_list() else fail Mistake.bad_hoop
+  letter
+}
+
+fn parse_heading(word: Str) -> Heading {
+  Heading.all.first_where(heading => word == heading.name or word == heading.name[..1])
+    else fail Mistake.bad_heading
+}
+
+fn parse_square(word: Str) -> Square { Square.from_name(word) else fail Mistake.bad_square }
+
+fn parse_slant(word: Str) -> Slant {
+  Slant.all.first_where(slant => word == "{slant.symbol}") else fail Mistake.bad_slant
+}
+
+pub fn Change.apply(self, edit plan: Plan) {
+  // A move that's refused changes nothing.
+  claim if fails { identical(plan, old plan) }
+
+  match self {
+    :throw(throw) => plan.aim(throw)
+    :place(square, slant) => plan.place(square, slant)
+    :remove(square) => plan.remove(square)
+    :declare(named) => plan.declare(named.day, named.letter, named.heading)
+    :retract(named) => plan.retract(named.day, named.letter, named.heading)
+    :clear => plan = Plan(plan.yard)
+  }
+}

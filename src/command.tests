@@ -1,0 +1,36 @@
+test "every throw can be typed" (throw: Throw) {
+  expect parse("throw {throw.day} {throw.heading.name}") == :change(:throw(throw))
+}
+
+test "every deflector can be typed" (square: Square, slant: Slant) {
+  expect parse("place {square.name()} {slant.symbol}") == :change(:place(square, slant))
+  expect parse("remove {square.name()}") == :change(:remove(square))
+}
+
+test "every arrival can be typed" (day: Day, heading: Heading) {
+  declaration = Declaration { day, letter: 'Y', heading }
+  expect parse("declare {day} Y {heading.name}") == :change(:declare(declaration))
+  expect parse("retract {day} y {heading.name[..1]}") == :change(:retract(declaration))
+}
+
+test "case and spacing don't matter" { expect parse(" THROW\t12  E ") == parse("throw 12 east") }
+
+test "each mistake is named" {
+  expect parse(each("", "jump", "play now")) fails :unknown
+  expect parse(each("throw", "throw east", "throw 12 east hard")) fails :bad_throw
+  expect parse("throw {each("11", "15", "fri")} east") fails :bad_throw_day
+  expect parse("throw 12 {each("up", "ea", "é")}") fails :bad_heading
+  expect parse("place c4") fails :bad_place
+  expect parse("place h1 /") fails :bad_square
+  expect parse("place c4 //") fails :bad_slant
+  expect parse("remove") fails :bad_remove
+  expect parse("declare 7 X") fails :bad_declare
+  expect parse("retract") fails :bad_retract
+  expect parse("declare {each("0", "29", "-1", "99999999999999999999")} X e") fails :bad_day
+  expect parse("declare 7 XY e") fails :bad_hoop
+  expect parse(each("yard", "yard one")) fails :bad_yard
+}
+
+test "no line makes the parser panic" (line: Text) {
+  _ = parse(line) catch _ {}
+}
