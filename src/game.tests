@@ -1,0 +1,82 @@
+import ./grid
+
+// Returns the reply to the last line.
+fn Game.after(edit self, lines: [Str]) -> Text {
+  var reply = ""
+  for line in lines { reply = @respond(line) }
+  reply
+}
+
+fn Game.follow_solution(edit self) -> Text { @after(@respond("solution").lines()) }
+
+test "typing each solution as it's shown wins the whole game" {
+  var game = Game()
+  for _ in 1..puzzles.all.size {
+    expect game.follow_solution().ends_with("Type next for the next yard.")
+    _ = game.respond("next")
+  }
+
+  expect game.follow_solution().ends_with("you were never late at all.")
+  expect game.respond("yards").count("(won)") == puzzles.all.size
+  expect game.respond("next") == "The yards run from 1 to 10."
+}
+
+test "only a win marks a yard as won" {
+  var game = Game()
+  expect game.after(["throw 13 e", "declare 7 X e", "play"]).contains("REJECTED")
+  expect game.after(["retract 7 X e", "declare 8 X e", "play"]).contains("MISSED")
+  expect not game.respond("yards").contains("(won)")
+
+  _ = game.respond("yard 10")
+  expect game.follow_solution().ends_with("Type yards to see which are left.")
+  expect game.respond("yards").ends_with("   9  Two-way traffic\n> 10  Three's a crowd (won)")
+}
+
+test "a plan is kept while the player visits another yard, until it's cleared" {
+  var game = Game()
+  plan = game.after(["yard 3", "place f5 /", "throw 12 e", "declare 9 X n", "declare 5 X s"])
+  expect plan == """
+    Throw:      Fri 12, east
+    Deflectors: f5 /, 1 in hand
+    Declared:   Fri 5, hoop X heading south
+                Tue 9, hoop X heading north
+    """
+  expect game.after(["yard 1", "clear", "yard 3"]).ends_with(plan)
+  expect game.respond("clear")
+    .ends_with("Throw:      not chosen\nDeflectors: 2 in hand\nDeclared:   nothing")
+}
+
+test "a refused command is explained, and changes nothing" {
+  var game = Game()
+  before = game.respond("look")
+  expect game.respond("play") == "Choose a throw first, as in: throw 12 east"
+  expect game.respond("place a1 /") == "You have no deflector to place."
+  expect game.respond("declare 7 Y e") == "This yard has no such hoop."
+  expect game.respond("yard {each(0, 11, Int.min_value())}") == "The yards run from 1 to 10."
+  expect game.respond("look") == before
+}
+
+test "hints come one at a time, for each yard" {
+  var game = Game()
+  expect game.respond("hint").starts_with("Hint 1 of 2: ")
+  expect game.after(["hint", "hint"]).starts_with("Hint 2 of 2: ")
+  expect game.after(["yard {each(2..=10)}", "hint"]).starts_with("Hint 1 of 2: ")
+}
+
+// A generated letter would seldom be a hoop's, so those come from a short list.
+type Step = order(Command) | declare(calendar.Day, Bool, grid.Heading) | throw_and_play(plan.Throw)
+
+test "any sitting's replies fit an 80-column screen" (first_yard: u8, steps: List<Step>) {
+  var game = Game()
+  var replies: List<Text> = [game.opening(), game.obey(:yard(1 + first_yard % 10))]
+  for step in steps {
+    replies.push(match step {
+      :order(order) => game.obey(order)
+      :declare(day, is_x, heading) =>
+        game.respond("declare {day} {if is_x { "X" } else { "Y" }} {heading.name}")
+      :throw_and_play(throw) => game.after(["throw {throw.day} {throw.heading.name}", "play"])
+    })
+  }
+
+  for line in replies.join("\n").lines() { expect line.size <= 80 }
+}

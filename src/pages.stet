@@ -1,0 +1,48 @@
+// The game's fixed text.
+
+pub const welcome = """
+  CATCH IT LAST TUESDAY
+  Get the ball to the catcher, in a history that agrees with itself.
+  Type help for the commands, and rules for the laws of time travel.
+  """
+
+pub const help = `
+  throw 12 east      choose the day and the direction of your throw
+  place c4 /         set down a deflector, slanted / or \
+  remove c4          pick it up again
+  declare 7 X east   say that on day 7 a ball comes out of hoop X, heading east
+  retract 7 X east   take that back
+  clear              start this yard again
+  play               play out the days, and hear the verdict
+
+  look               show the yard and your plan
+  hint, solution     get a nudge, or the whole answer
+  yards              list the yards
+  yard 3, next       go to another yard
+  rules, help, quit
+
+  North is up. You can shorten a direction to n, e, s or w.
+  `
+
+pub const rules = """
+  Mo Tu We Th Fr Sa Su
+   1  2  3  4  5  6  7
+   8  9 10 11 12 13 14    The catcher was here on the 9th, last Tuesday.
+  15 16 17 18 19 20 21    You throw once, on the 12th, 13th or 14th.
+  22 23 24 25 26 27 28
+
+  It's a slow ball: it rolls one square a day. A deflector turns it as a mirror
+  would, and a post sends it straight back. It stops if it reaches the water,
+  the edge of the yard or you.
+
+  A ball that rolls into a hoop comes out of the same hoop on another day, with
+  the same heading, and rolls on the day after. If that's a later day, it comes
+  out by itself. If it's an earlier one, you have to declare the arrival.
+
+  Copies meet when they roll onto the same square, or trade squares. Each turns
+  to its own right, and then the square that it's on acts on it as usual.
+
+  Whatever you declare will appear. But the history only counts if each arrival
+  matches exactly one departure in day, hoop and direction, and each departure
+  into the past matches exactly one arrival.
+  """
