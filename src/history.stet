@@ -38,7 +38,21 @@ fn new_balls(plan: Plan, day: Day, due: [Arrival]) -> List<Ball> {
 }
 
 fn departures_in(moves: [Move]) -> List<Arrival> {
-  moves.filter_map(move => if move.fate is :departs(arrival) { arrival } else { none })
+  claim every arrival: Arrival {
+    result.count(other => other == arrival) == moves.count(move => move.fate == :departs(arrival))
+  }
+
+  var departures = List<Arrival>()
+  for index, move in moves {
+    invariant every arrival: Arrival {
+      departures.count(other => other == arrival)
+        == moves[..index].count(each => each.fate == :departs(arrival))
+    }
+
+    if move.fate is :departs(arrival) { departures.push(arrival) }
+  }
+
+  departures
 }
 
 // Every move of every day, in order.
@@ -46,7 +60,20 @@ pub fn History.moves(self) -> List<Move> { @days.flat_map(record => record.moves
 
 // The arrivals that this history's balls make by going back in time.
 pub fn History.sent_back(self) -> List<Arrival> {
+  claim every arrival: Arrival {
+    result.count(other => other == arrival)
+      == if arrival.hoop.shift < 0 {
+        @moves().count(move => move.fate == :departs(arrival))
+      } else {
+        0
+      }
+  }
+
   departures_in(@moves()).filter(arrival => arrival.hoop.sends_back())
 }
 
-pub fn History.has_catch(self) -> Bool { @moves().any(move => move.fate is :caught) }
+pub fn History.has_catch(self) -> Bool {
+  claim result == any record in @days { record.moves.any(move => move.fate is :caught) }
+
+  @moves().any(move => move.fate is :caught)
+}

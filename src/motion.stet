@@ -44,6 +44,13 @@ spec fn meet_in_words(a: Ball, b: Ball) -> Bool {
 
 // Moves one of the yard's `balls` through a day.
 pub fn roll(plan: Plan, day: Day, balls: [Ball], ball: Ball) -> Move {
+  // A ball rolls one square a day, until it reaches the edge.
+  claim if ball.ahead() is some(next) {
+    result.ball.square == next
+  } else {
+    result.fate is :leaves_yard
+  }
+
   // A ball is knocked exactly when it meets another, and then it turns right before its new square
   // acts on it.
   claim result.is_knocked == any other in balls { meet_in_words(ball, other) }
@@ -56,7 +63,8 @@ pub fn roll(plan: Plan, day: Day, balls: [Ball], ball: Ball) -> Move {
   claim (result.fate is :caught)
     == (day == calendar.last_tuesday and ball.ahead() is some(next) and plan.tile(next) is :catcher)
 
-  // A hoop changes the day by its shift, and nothing else.
+  // A hoop takes every ball that reaches it, and changes the day by its shift, and nothing else.
+  claim (result.fate is :departs(_)) == (ball.ahead() is some(next) and plan.tile(next) is :hoop(_))
   claim if result.fate is :departs(arrival) {
     plan.tile(result.ball.square) == :hoop(arrival.hoop)
       and arrival.day == day + arrival.hoop.shift
