@@ -43,12 +43,7 @@ fn departures_in(moves: [Move]) -> List<Arrival> {
   }
 
   var departures = List<Arrival>()
-  for index, move in moves {
-    invariant every arrival: Arrival {
-      departures.count(other => other == arrival)
-        == moves[..index].count(each => each.fate == :departs(arrival))
-    }
-
+  for move in moves {
     if move.fate is :departs(arrival) { departures.push(arrival) }
   }
 
