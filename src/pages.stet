@@ -40,7 +40,8 @@ pub const rules = """
   out by itself. If it's an earlier one, you have to declare the arrival.
 
   Copies meet when they roll onto the same square, or trade squares. Each turns
-  to its own right, and then the square that it's on acts on it as usual.
+  to its own right, and then the square that it's on acts on it as usual. A
+  ball that comes out of a hoop just misses any that goes in on the same day.
 
   Whatever you declare will appear. But the history only counts if each arrival
   matches exactly one departure in day, hoop and direction, and each departure

@@ -79,3 +79,9 @@ test "a ball that sends itself is pointed out" {
   expect told(8, ["throw 13 east", "declare 8 X east", "declare 8 Y south"])
     .ends_with("It only exists because it sent itself.")
 }
+
+test "the tight turn in the fifth yard is a grandfather paradox" {
+  tight_turn = [`place d1 \`, "place d3 /", "throw 14 e", "declare 11 X n", "declare 8 Y s"]
+  expect told(5, tight_turn).contains("Ball 1 is knocked west at c3.\nThu 18  Ball 1 hits you")
+  expect told(5, tight_turn).contains("The ball reaches the catcher.\nREJECTED.")
+}
