@@ -17,3 +17,23 @@
 4. Every yard can be won, by the solution that the game shows me.
 5. Copies that meet knock each other aside. None passes through another, or merges with it.
 6. I can't place more deflectors than the yard gives me, and a move that's refused changes nothing.
+
+## Other rules
+- The calendar has 28 days. The catcher is only there on the 9th, and on other days that square is
+  rolled over like grass. The player throws once, on the 12th, 13th or 14th.
+- A ball rolls one square a day. A deflector turns it as a mirror would, and a post reverses it.
+  Water, the edge of the yard and the thrower's square stop it.
+- A ball comes out of the hoop that it went into, with the same heading. Only arrivals from the
+  future are declared, and a ball that's sent forward comes out by itself.
+- Balls meet when they roll onto the same square or trade squares. Each turns to its own right,
+  once, however many it meets. Then its square acts on it.
+- A ball doesn't meet another on the day that it's thrown or comes out of a hoop.
+- A ball that's sent to before day 1 is a contradiction. One that's sent past day 28, or is still
+  rolling then, is lost.
+- Of several contradictions on one day, the one named is at the first hoop by letter, and then the
+  first heading clockwise from north.
+- An arrival can't be declared twice. There's no other limit on how many are declared.
+- A deflector goes on empty grass and stays for all 28 days. Placing one on your own turns it. The
+  yard's own deflectors can't be moved.
+- `play` needs a throw. Every yard is open from the start, and keeps its plan for the sitting.
+  Nothing is saved between runs, and asking for a hint or the solution costs nothing.
