@@ -29,6 +29,15 @@ pub type Yard {
   pub readonly hoops: List<Hoop>,
   pub readonly deflector_limit: Size,
 }
+  // Balls appear where the thrower and the hoops stand, and a letter names just one hoop.
+  where features.get(thrower) == :thrower,
+    every hoop in hoops { features.get(hoop.square) == :hoop(hoop) },
+    every square, tile in features {
+      if tile is :hoop(hoop) { hoop.square == square and hoops.has(hoop) }
+    },
+    every a in hoops {
+      every b in hoops { a == b or a.letter != b.letter }
+    }
 
 // Builds a yard from rows of symbols with spaces between them, and the shift of each hoop's letter.
 // Pictures are part of the program, so a mistake in one is a bug.
