@@ -31,20 +31,34 @@ pub type Plan {
   claim @deflectors.size <= @yard.deflector_limit
   claim every square, _ in @deflectors { @yard.tile(square) is :grass }
 
-  // Each arrival is from the future, on a day that gets played, and is declared once.
+  // Each arrival is from the future, at one of the yard's hoops, on a day that gets played, and is
+  // declared once.
+  claim every arrival in @arrivals { @yard.hoops.has(arrival.hoop) }
   claim every arrival in @arrivals {
     arrival.hoop.shift < 0 and calendar.first_day <= arrival.day <= calendar.last_day
   }
   claim every arrival in @arrivals { @arrivals.count(other => other == arrival) == 1 }
 
-pub fn Plan.new(take yard: Yard) -> Plan { Plan { yard } }
+pub fn Plan.new(take yard: Yard) -> Plan {
+  claim identical(result.yard, old yard)
+  claim result.deflectors.is_empty() and result.throw is none and result.arrivals.is_empty()
+
+  Plan { yard }
+}
 
 // What stands on a square, including the player's deflectors.
 pub fn Plan.tile(self, square: Square) -> Tile {
+  claim every placed, slant in @deflectors { placed != square or result == :deflector(slant) }
+  claim @deflectors.has(square) or result == @yard.tile(square)
+
   if @deflectors.get(square) is some(slant) { :deflector(slant) } else { @yard.tile(square) }
 }
 
-pub fn Plan.aim(edit self, throw: Throw) { @throw = throw }
+pub fn Plan.aim(edit self, throw: Throw) {
+  claim identical(self, Plan { ..old self, throw })
+
+  @throw = throw
+}
 
 // Placing a deflector on one of the player's own turns it.
 pub fn Plan.place(edit self, square: Square, slant: Slant) {
@@ -52,6 +66,7 @@ pub fn Plan.place(edit self, square: Square, slant: Slant) {
     == (@yard.tile(square) is :grass
       and ((old @deflectors).has(square) or (old @deflectors).size < @yard.deflector_limit))
   claim if succeeds { @deflectors.get(square) == slant }
+  claim changes_only_square(old self, self, square)
   claim if fails { identical(self, old self) }
 
   if @yard.tile(square) is not :grass { fail Refusal.not_grass }
@@ -63,14 +78,30 @@ pub fn Plan.place(edit self, square: Square, slant: Slant) {
 }
 
 pub fn Plan.remove(edit self, square: Square) {
+  claim succeeds == (old @deflectors).has(square)
   claim not @deflectors.has(square)
+  claim changes_only_square(old self, self, square)
   claim if fails { identical(self, old self) }
 
   if not @deflectors.has(square) { fail Refusal.no_deflector_there }
   _ = @deflectors.swap_remove(square)
 }
 
+pub spec fn changes_only_square(before: Plan, after: Plan, square: Square) -> Bool {
+  identical(after.yard, before.yard)
+    and after.throw == before.throw
+    and after.arrivals == before.arrivals
+    and every other: Square {
+      other == square or after.deflectors.get(other) == before.deflectors.get(other)
+    }
+}
+
 pub fn Plan.declare(edit self, day: calendar.Day, letter: Char, heading: Heading) {
+  claim succeeds
+    == ((any hoop in @yard.hoops { hoop.letter == letter and hoop.shift < 0 })
+      and not (old self).declares(day, letter, heading))
+  claim if succeeds { @declares(day, letter, heading) }
+  claim changes_only_arrival(old self, self, day, letter, heading)
   claim if fails { identical(self, old self) }
 
   arrival = Arrival { day, hoop: @hoop(letter), heading }
@@ -80,11 +111,38 @@ pub fn Plan.declare(edit self, day: calendar.Day, letter: Char, heading: Heading
 }
 
 pub fn Plan.retract(edit self, day: calendar.Day, letter: Char, heading: Heading) {
+  claim succeeds == (old self).declares(day, letter, heading)
+  claim not @declares(day, letter, heading)
+  claim changes_only_arrival(old self, self, day, letter, heading)
   claim if fails { identical(self, old self) }
 
   arrival = Arrival { day, hoop: @hoop(letter), heading }
   if not @arrivals.has(arrival) { fail Refusal.not_declared }
   @arrivals.retain(other => other != arrival)
+}
+
+spec fn Arrival.is_named(self, day: Int, letter: Char, heading: Heading) -> Bool {
+  @day == day and @hoop.letter == letter and @heading == heading
+}
+
+pub spec fn Plan.declares(self, day: Int, letter: Char, heading: Heading) -> Bool {
+  any arrival in @arrivals { arrival.is_named(day, letter, heading) }
+}
+
+pub spec fn changes_only_arrival(
+  before: Plan,
+  after: Plan,
+  day: Int,
+  letter: Char,
+  heading: Heading,
+) -> Bool {
+  identical(after.yard, before.yard)
+    and after.throw == before.throw
+    and identical(after.deflectors, before.deflectors)
+    and every other: Arrival {
+      other.is_named(day, letter, heading)
+        or after.arrivals.has(other) == before.arrivals.has(other)
+    }
 }
 
 fn Plan.hoop(self, letter: Char) -> Hoop {
