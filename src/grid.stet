@@ -42,8 +42,36 @@ pub table deflect(slant: Slant, heading: Heading) -> Heading {
   :falling | :west  => :north
 }
 
+// The tables above agree with geometry. Rows count southward, so a quarter turn clockwise takes the
+// step (x, y) to (-y, x), and a mirror along a diagonal exchanges x and y.
+pub proof fn turns_follow_geometry(heading: Heading) {
+  (x, y) = (heading.column_step, heading.row_step)
+  claim heading.turned_right().step() == (-y, x)
+  claim heading.reversed().step() == (-x, -y)
+  claim deflect(:rising, heading).step() == (-y, -x)
+  claim deflect(:falling, heading).step() == (y, x)
+}
+
+spec fn Heading.step(self) -> (Int, Int) { (@column_step, @row_step) }
+
 // Returns none at the edge of the yard.
 pub fn Square.neighbor(self, heading: Heading) -> Square? {
+  claim (result is none) == match heading {
+    :north => @row == 0
+    :east => @column == width - 1
+    :south => @row == height - 1
+    :west => @column == 0
+  }
+
+  claim if result is some(next) {
+    match heading {
+      :north => next.column == @column and next.row == @row - 1
+      :east => next.column == @column + 1 and next.row == @row
+      :south => next.column == @column and next.row == @row + 1
+      :west => next.column == @column - 1 and next.row == @row
+    }
+  }
+
   Square {
     column: try Column.of(@column + heading.column_step),
     row: try Row.of(@row + heading.row_step),

@@ -44,20 +44,31 @@ spec fn meet_in_words(a: Ball, b: Ball) -> Bool {
 
 // Moves one of the yard's `balls` through a day.
 pub fn roll(plan: Plan, day: Day, balls: [Ball], ball: Ball) -> Move {
-  // A ball rolls one square a day, until it reaches the edge.
-  claim if ball.ahead() is some(next) {
-    result.ball.square == next
-  } else {
-    result.fate is :leaves_yard
-  }
+  // A ball rolls one square a day, until it reaches the edge, and it's still the same copy.
+  claim if ball.ahead() is some(next) { result.ball.square == next } else { result.ball == ball }
+  claim (result.fate is :leaves_yard) == (ball.ahead() is none)
+  claim result.ball.origin == ball.origin and result.fate is not :appears
 
   // A ball is knocked exactly when it meets another, and then it turns right before its new square
   // acts on it.
   claim result.is_knocked == any other in balls { meet_in_words(ball, other) }
-  claim if plan.tile(result.ball.square) is not :deflector(_) | :post {
-    result.ball.heading
-      == if result.is_knocked { ball.heading.turned_right() } else { ball.heading }
+  claim if ball.ahead() is some(next) {
+    entering = if result.is_knocked { ball.heading.turned_right() } else { ball.heading }
+    match plan.tile(next) {
+      :deflector(slant) => result.ball.heading == grid.deflect(slant, entering)
+      :post => result.ball.heading == entering.reversed()
+      else => result.ball.heading == entering
+    }
   }
+
+  // Water and the thrower stop a ball. Nothing else does but the edge, a hoop and the catch.
+  claim (result.fate is :sinks) == (ball.ahead() is some(next) and plan.tile(next) is :pond)
+  claim (result.fate is :hits_thrower)
+    == (ball.ahead() is some(next) and plan.tile(next) is :thrower)
+  claim result.stays_in_play()
+    == (ball.ahead() is some(next)
+      and plan.tile(next) is not :pond | :thrower | :hoop(_)
+      and result.fate is not :caught)
 
   // It's only caught by the catcher, last Tuesday, and the catcher never drops it.
   claim (result.fate is :caught)
