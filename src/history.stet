@@ -1,5 +1,7 @@
 // Plays out a plan, from the first day to the last. Declared arrivals are taken on trust here, and
 // the referee decides afterward whether they were really sent.
+part proofs/history
+
 import ./calendar { Day }
 import ./motion { Ball, Move }
 import ./plan { Arrival, Plan }
@@ -10,20 +12,50 @@ pub data DayRecord { day: Day, moves: List<Move> }
 pub data History { days: List<DayRecord> }
 
 pub fn play_out(plan: Plan) -> History {
-  var days = List<DayRecord>(), balls = List<Ball>(), due = copy plan.arrivals
-  for day in calendar.first_day..=calendar.last_day {
-    var moves = balls.map(ball => motion.roll(plan, day, balls, ball))
-    due.append(departures_in(moves).filter(arrival => not arrival.hoop.sends_back()))
-    moves.append(new_balls(plan, day, due).map(ball => Move { ball, fate: :appears }))
+  claim every day: Day { follows_rules(plan, result.days, day) }
+  claim is_in_order(result.days)
+  claim every record in result.days { record.moves.size > 0 }
 
+  var days = List<DayRecord>(), balls = List<Ball>(), due = copy plan.arrivals
+  for day in calendar.first_day..calendar.last_day + 1 {
+    invariant every record in days { record.day < day and record.moves.size > 0 }
+    invariant is_in_order(days)
+    invariant balls == left_in_play(days, day - 1)
+    invariant every arrival: Arrival { times_in(due, arrival) == times_due(plan, days, arrival) }
+    invariant every past: Day { past >= day or follows_rules(plan, days, past) }
+
+    moves = play_day(plan, day, balls, due)
+    spec before = days
+    spec today = moves
+    due.append(departures_in(moves).filter(arrival => not arrival.hoop.sends_back()))
     balls = moves.filter(move => move.stays_in_play()).map(move => move.ball)
     if not moves.is_empty() { days.push(DayRecord { day, moves }) }
+    proof recording_a_day(plan, before, days, day, today)
+    prove follows_rules(plan, days, day)
   }
 
   History { days }
 }
 
+fn play_day(plan: Plan, day: Day, balls: [Ball], due: [Arrival]) -> List<Move> {
+  claim rolls_each(plan, day, balls, result)
+  claim every move in result {
+    if move.fate is :departs(arrival) { arrival.day == day + arrival.hoop.shift }
+  }
+
+  claim every ball: Ball {
+    times_appearing(result, ball) == times_listed(plan, day, due, ball)
+  }
+
+  balls.map(ball => motion.roll(plan, day, balls, ball))
+    + new_balls(plan, day, due).map(ball => Move { ball, fate: :appears })
+}
+
 fn new_balls(plan: Plan, day: Day, due: [Arrival]) -> List<Ball> {
+  claim every ball: Ball {
+    result.count(other => other == ball) == times_listed(plan, day, due, ball)
+  }
+
   var balls = due.filter(arrival => arrival.day == day).map(arrival => Ball {
     origin: :arrived(arrival),
     square: arrival.hoop.square,
@@ -71,4 +103,69 @@ pub fn History.has_catch(self) -> Bool {
   claim result == any record in @days { record.moves.any(move => move.fate is :caught) }
 
   @moves().any(move => move.fate is :caught)
+}
+
+// A day rolls the balls that the day before left in play, and brings out just those that are due.
+pub spec fn follows_rules(plan: Plan, days: [DayRecord], day: Day) -> Bool {
+  opaque
+  moves = moves_on(days, day)
+  rolls_each(plan, day, left_in_play(days, day - 1), moves) and every ball: Ball {
+    times_appearing(moves, ball)
+      == if not starts_on(plan, day, ball) {
+        0
+      } else if ball.origin is :arrived(arrival) {
+        times_due(plan, days, arrival)
+      } else {
+        1
+      }
+  }
+}
+
+// Each of the balls rolls once, among all the others, and nothing else rolls or is knocked.
+spec fn rolls_each(plan: Plan, day: Day, balls: [Ball], moves: [Move]) -> Bool {
+  opaque
+  rolls = moves.filter(move => move.fate is not :appears)
+  rolls.size == balls.size
+    and balls.size <= 1 << 48  // This is the most that a list can hold.
+    and (every at in 0..balls.size { rolls[at] == motion.roll(plan, day, balls, balls[at]) })
+    and (every move in moves { not (move.fate is :appears and move.is_knocked) })
+}
+
+// Whether the ball has the day, the square and the heading of its throw or its arrival.
+spec fn starts_on(plan: Plan, day: Day, ball: Ball) -> Bool {
+  match ball.origin {
+    :thrown => plan.throw is some(throw)
+      and throw.day == day
+      and ball.square == plan.yard.thrower
+      and ball.heading == throw.heading
+    :arrived(arrival) =>
+      arrival.day == day and ball.square == arrival.hoop.square and ball.heading == arrival.heading
+  }
+}
+
+// An arrival from the future is due once if it's declared, and one from the past is due once for
+// each ball that went into the hoop.
+spec fn times_due(plan: Plan, days: [DayRecord], arrival: Arrival) -> Int {
+  if arrival.hoop.shift < 0 { return Int(plan.arrivals.has(arrival)) }
+  times_departing(moves_on(days, arrival.day - arrival.hoop.shift), arrival)
+}
+
+pub spec fn moves_on(days: [DayRecord], day: Int) -> [Move] {
+  days.filter(record => record.day == day).flat_map(record => record.moves)
+}
+
+spec fn left_in_play(days: [DayRecord], day: Int) -> [Ball] {
+  moves_on(days, day).filter(move => move.fate is :appears | :rolls_on).map(move => move.ball)
+}
+
+spec fn times_departing(moves: [Move], arrival: Arrival) -> Int {
+  moves.count(move => move.fate == :departs(arrival))
+}
+
+spec fn times_appearing(moves: [Move], ball: Ball) -> Int {
+  moves.count(move => move.fate is :appears and move.ball == ball)
+}
+
+spec fn is_in_order(days: [DayRecord]) -> Bool {
+  every at in 1..days.size { days[at - 1].day < days[at].day }
 }
