@@ -3,6 +3,7 @@
 part proofs/history
 
 import ./calendar { Day }
+import ./grid { Heading, Square }
 import ./motion { Ball, Move }
 import ./plan { Arrival, Plan }
 
@@ -12,8 +13,7 @@ pub data DayRecord { day: Day, moves: List<Move> }
 pub data History { days: List<DayRecord> }
 
 pub fn play_out(plan: Plan) -> History {
-  claim every day: Day { follows_rules(plan, result.days, day) }
-  claim is_in_order(result.days)
+  claim is_played_out(plan, result.days)
   claim every record in result.days { record.moves.size > 0 }
 
   var days = List<DayRecord>(), balls = List<Ball>(), due = copy plan.arrivals
@@ -105,6 +105,43 @@ pub fn History.has_catch(self) -> Bool {
   @moves().any(move => move.fate is :caught)
 }
 
+// No two copies ever become one, on any day of any history.
+pub proof fn copies_stay_apart(plan: Plan, days: [DayRecord], day: Int) {
+  require is_played_out(plan, days)
+  claim are_apart(left_in_play(days, day))
+
+  apart_until(plan, days, day)
+}
+
+// The referee hears of each ball that went back in time, from the day and the hoop that its arrival
+// names, and of no others. No two balls ever make the same arrival.
+pub proof fn sent_back_is_what_left(plan: Plan, history: History, arrival: Arrival) {
+  require is_played_out(plan, history.days), arrival.hoop.shift < 0
+  claim history.sent_back().count(other => other == arrival)
+    == times_departing(moves_on(history.days, arrival.day - arrival.hoop.shift), arrival)
+  claim history.sent_back().count(other => other == arrival) <= 1
+
+  prove every day: Day {
+    departs_rightly(plan, day, moves_on(history.days, day), arrival)
+  } by {
+    apart_until(plan, history.days, day - 1)
+    departures_differ(
+      plan,
+      day,
+      left_in_play(history.days, day - 1),
+      moves_on(history.days, day),
+      arrival,
+    )
+  }
+
+  one_record_a_day(history.days)
+  departs_on_one_day(history.days, arrival, arrival.day - arrival.hoop.shift)
+}
+
+pub spec fn is_played_out(plan: Plan, days: [DayRecord]) -> Bool {
+  is_in_order(days) and every day: Day { follows_rules(plan, days, day) }
+}
+
 // A day rolls the balls that the day before left in play, and brings out just those that are due.
 pub spec fn follows_rules(plan: Plan, days: [DayRecord], day: Day) -> Bool {
   opaque
@@ -167,5 +204,15 @@ spec fn times_appearing(moves: [Move], ball: Ball) -> Int {
 }
 
 spec fn is_in_order(days: [DayRecord]) -> Bool {
-  every at in 1..days.size { days[at - 1].day < days[at].day }
+  every j in 0..days.size {
+    every i in 0..j { days[i].day < days[j].day }
+  }
+}
+
+spec fn are_apart(balls: [Ball]) -> Bool {
+  every square: Square {
+    every heading: Heading {
+      balls.count(ball => ball.square == square and ball.heading == heading) <= 1
+    }
+  }
 }
