@@ -22,7 +22,7 @@ test "the day, the hoop and the direction all have to match" {
 
 test "an arrival that's sent twice is a contradiction" {
   expect earliest_contradiction([arrival(3)], [arrival(3), arrival(3)])
-    == Contradiction { arrival: arrival(3), times_declared: 1, times_sent: 2 }
+    == Tally { arrival: arrival(3), times_declared: 1, times_sent: 2 }
 }
 
 test "the earliest is named, whichever side it's on" {
@@ -41,7 +41,7 @@ test "a catch only wins if the ball is really sent" {
   expect judge(plan, history.play_out(plan)) == :missed
 
   plan.declare(7, 'X', :east)
-  expect judge(plan, history.play_out(plan)) is :rejected(Contradiction { times_sent: 0, .. })
+  expect judge(plan, history.play_out(plan)) is :rejected(Tally { times_sent: 0, .. })
 
   plan.aim(Throw { day: 12, heading: :east })
   expect judge(plan, history.play_out(plan)) == :won

@@ -3,7 +3,7 @@ import ./calendar
 import ./history { History }
 import ./motion { Move, Origin }
 import ./plan { Arrival, Plan }
-import ./referee { Contradiction, Verdict }
+import ./referee { Tally, Verdict }
 
 // Wide enough for a day in February and a gap.
 const day_width = 8
@@ -90,17 +90,15 @@ pub fn describe_arrival(arrival: Arrival) -> Text {
 
 // A line for each arrival that was declared or sent, earliest first.
 pub fn ledger(plan: Plan, history: History) -> List<Text> {
-  sent = history.sent_back()
-  arrivals = plan.arrivals + sent.filter(arrival => not plan.arrivals.has(arrival))
-  arrivals.sorted_by(arrival => arrival.order()).map(arrival => {
-    status = match (plan.arrivals.has(arrival), sent.has(arrival)) {
-      (true, true) => "declared, and sent on {departure_day(arrival)}"
-      (true, false) => "declared, but NEVER SENT"
-      (false, _) => "sent on {departure_day(arrival)}, but NOT DECLARED"
-    }
+  referee.tally(plan.arrivals, history.sent_back())
+    .map(tally => "  {describe_arrival(tally.arrival)}: {status(tally)}")
+}
 
-    "  {describe_arrival(arrival)}: {status}"
-  })
+// No arrival is declared twice or sent twice, so a contradiction lacks one side or the other.
+fn status(tally: Tally) -> Text {
+  sent = "sent on {departure_day(tally.arrival)}"
+  if not tally.is_contradiction() { return "declared, and {sent}" }
+  if tally.times_sent == 0 { "declared, but NEVER SENT" } else { "{sent}, but NOT DECLARED" }
 }
 
 // The verdict, as paragraphs.
@@ -129,7 +127,7 @@ pub fn conclusion(history: History, verdict: Verdict) -> List<Text> {
   paragraphs
 }
 
-fn explain(contradiction: Contradiction) -> List<Text> {
+fn explain(contradiction: Tally) -> List<Text> {
   arrival = contradiction.arrival
   way = describe_way(arrival)
   var paragraphs: List<Text> = [
