@@ -15,6 +15,7 @@ const screen_width = 78.0
 type Attempt { plan: Plan, hints_given: Size = 0, is_won: Bool = false }
 
 pub type Game { attempts: List<Attempt>, current: Size = 0, pub readonly is_over: Bool = false }
+  claim @current < @attempts.size
 
 pub fn Game.new() -> Game {
   Game { attempts: puzzles.all.map(puzzle => Attempt { plan: Plan(puzzle.yard) }) }
@@ -24,10 +25,37 @@ pub fn Game.opening(self) -> Text { "{pages.welcome}\n\n{@look()}" }
 
 // The reply has no newline at its end.
 pub fn Game.respond(edit self, line: Str) -> Text {
+  claim if command.parse(line) returns order {
+    is_obeyed(order, old self, self)
+  } else {
+    identical(self, old self)
+  }
+
   @obey(command.parse(line) catch mistake { return mistake.message })
 }
 
+// Only a change that's allowed alters a plan, and only a winning `play` marks a yard as won.
+// Neither touches another yard.
+spec fn is_obeyed(order: Command, before: Game, after: Game) -> Bool {
+  after.attempts.size == before.attempts.size and every at, was in before.attempts {
+    now = after.attempts[at]
+    is_here = at == before.current
+    now.is_won == (was.is_won or (is_here and order is :play and wins(was.plan)))
+      and if is_here and order is :change(change) and change.is_allowed(was.plan) {
+        change.leads(was.plan, now.plan)
+      } else {
+        identical(now.plan, was.plan)
+      }
+  }
+}
+
+fn wins(plan: Plan) -> Bool {
+  plan.throw is not none and referee.judge(plan, history.play_out(plan)) is :won
+}
+
 fn Game.obey(edit self, order: Command) -> Text {
+  claim is_obeyed(order, old self, self)
+
   match order {
     :change(change) => @change(change)
     :play => @play()

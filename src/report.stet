@@ -103,6 +103,15 @@ fn status(tally: Tally) -> Text {
 
 // The verdict, as paragraphs.
 pub fn conclusion(history: History, verdict: Verdict) -> List<Text> {
+  claim result.size >= 2
+  claim (result[0] == "The ball reaches the catcher.") == history.has_catch()
+  claim match verdict {
+    :won => result[1].starts_with("YOU WIN!")
+    :missed => result[1].starts_with("MISSED.")
+    :rejected(found) =>
+      result[1] == "REJECTED. The earliest contradiction is on {calendar.name(found.arrival.day)}."
+  }
+
   var paragraphs: List<Text> = [
     if history.has_catch() {
       "The ball reaches the catcher."
