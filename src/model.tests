@@ -1,30 +1,41 @@
 // Compares whole histories with a plain model of the rules, on crowded random yards. The model
 // works on the yard's picture and on pairs of steps, and shares no code with the game.
 import random
-import ./grid { Heading }
+import ./grid { Heading, Square }
 import ./history
-import ./plan { Plan, Throw }
+import ./motion { Move }
+import ./plan { Arrival, Plan, Throw }
 import ./referee
 import ./yard { Yard }
 
 // The steps east and south for each heading, clockwise from north.
 const steps = [(0, -1), (1, 0), (0, 1), (-1, 0)]
 
-data Roller { x: Int, y: Int, dx: Int, dy: Int }
+// A ball's start: from a hoop, or from 'T' for the throw.
 data Ticket { day: Int, hoop: Char, dx: Int, dy: Int }
+data Roller { ticket: Ticket, x: Int, y: Int, dx: Int, dy: Int }
+
+type Event = appears | rolls_on | leaves_yard | sinks | hits_thrower | caught | departs
+data Sighting { day: Int, roller: Roller, event: Event, is_knocked: Bool = false }
 
 data World {
   picture: List<List<Char>>,
+  // The deflectors in the picture that are the player's, by column and row.
+  placed: List<(Int, Int)>,
   shifts: Map<Char, Int>,
   throw: Ticket,
   declared: List<Ticket>,
 }
 
-data Outcome { sightings: List<Text>, sent: List<Ticket>, is_caught: Bool }
+data Outcome { sightings: List<Sighting>, sent: List<Ticket> }
+
+type Ruling = won | missed | rejected(Ticket, times_declared: Int, times_sent: Int)
 
 fn World.roller_for(self, ticket: Ticket) -> Roller {
   for y, row in @picture {
-    if row.find(ticket.hoop) is some(x) { return Roller { x, y, dx: ticket.dx, dy: ticket.dy } }
+    if row.find(ticket.hoop) is some(x) {
+      return Roller { ticket, x, y, dx: ticket.dx, dy: ticket.dy }
+    }
   }
 
   panic("not in the picture")
@@ -38,55 +49,91 @@ fn touch(a: Roller, b: Roller) -> Bool {
   )
 }
 
+fn World.roll(self, day: Int, roller: Roller, rollers: [Roller]) -> Sighting {
+  x = roller.x + roller.dx
+  y = roller.y + roller.dy
+  if not (0 <= x < 7 and 0 <= y < 5) { return Sighting { day, roller, event: :leaves_yard } }
+
+  var step = (roller.dx, roller.dy)
+  is_knocked = rollers.count(other => touch(roller, other)) > 1
+  if is_knocked { step = (-step.1, step.0) }
+  symbol = @picture[y][x]
+  if symbol == '/' { step = (-step.1, -step.0) }
+  if symbol == '\\' { step = (step.1, step.0) }
+  if symbol == '#' { step = (-step.0, -step.1) }
+
+  event: Event = match symbol {
+    'X' | 'Y' | 'Z' => :departs
+    'C' if day == 9 => :caught
+    '~' => :sinks
+    'T' => :hits_thrower
+    else => :rolls_on
+  }
+
+  Sighting { day, roller: Roller { ..roller, x, y, dx: step.0, dy: step.1 }, event, is_knocked }
+}
+
+// The start that a ball makes by going into a hoop.
+fn World.ticket_for(self, departure: Sighting) -> Ticket {
+  roller = departure.roller
+  hoop = @picture[roller.y][roller.x]
+  Ticket { day: departure.day + @shifts[hoop], hoop, dx: roller.dx, dy: roller.dy }
+}
+
 fn World.run(self) -> Outcome {
-  var outcome = Outcome { sightings: [], sent: [], is_caught: false }
+  var outcome = Outcome { sightings: [], sent: [] }
   var rollers = List<Roller>(), tickets = @declared + [@throw]
   for day in 1..=28 {
     var next = List<Roller>()
-    for i, roller in rollers {
-      x = roller.x + roller.dx
-      y = roller.y + roller.dy
-      if not (0 <= x < 7 and 0 <= y < 5) { continue }
-
-      var step = (roller.dx, roller.dy)
-      if rollers.count(other => touch(roller, other)) > 1 { step = (-step.1, step.0) }
-      symbol = @picture[y][x]
-      if symbol == '/' { step = (-step.1, -step.0) }
-      if symbol == '\\' { step = (step.1, step.0) }
-      if symbol == '#' { step = (-step.0, -step.1) }
-
-      if @shifts.get(symbol) is some(shift) {
-        ticket = Ticket { day: day + shift, hoop: symbol, dx: step.0, dy: step.1 }
-        if shift < 0 { outcome.sent.push(ticket) } else { tickets.push(ticket) }
-      } else if symbol == 'C' and day == 9 {
-        outcome.is_caught = true
-      } else if symbol != '~' and symbol != 'T' {
-        next.push(Roller { x, y, dx: step.0, dy: step.1 })
+    for roller in rollers {
+      sighting = @roll(day, roller, rollers)
+      outcome.sightings.push(sighting)
+      if sighting.event is :rolls_on { next.push(sighting.roller) }
+      if sighting.event is :departs {
+        ticket = @ticket_for(sighting)
+        if ticket.day < day { outcome.sent.push(ticket) } else { tickets.push(ticket) }
       }
     }
 
-    for ticket in tickets {
-      if ticket.day == day { next.push(@roller_for(ticket)) }
+    for ticket in tickets.filter(each => each.day == day) {
+      roller = @roller_for(ticket)
+      outcome.sightings.push(Sighting { day, roller, event: :appears })
+      next.push(roller)
     }
 
-    for r in next { outcome.sightings.push("{day}: {r.x} {r.y} {(r.dx, r.dy)}") }
     rollers = next
   }
 
   outcome
 }
 
-fn World.verdict(self) -> Text {
-  outcome = @run()
-  for day in -28..=28 {
-    for ticket in (@declared + outcome.sent).filter(each => each.day == day) {
-      if @declared.count(t => t == ticket) != 1 or outcome.sent.count(t => t == ticket) != 1 {
-        return "rejected on {day}"
+fn Outcome.has_catch(self) -> Bool { @sightings.any(sighting => sighting.event is :caught) }
+
+// Each ticket that was declared or sent, by day, then by hoop, and then clockwise from north.
+fn World.tickets_in_order(self, outcome: Outcome) -> List<Ticket> {
+  var tickets = List<Ticket>()
+  for day in -27..=28 {
+    for hoop in ['X', 'Y', 'Z'] {
+      for (dx, dy) in steps {
+        ticket = Ticket { day, hoop, dx, dy }
+        if @declared.has(ticket) or outcome.sent.has(ticket) { tickets.push(ticket) }
       }
     }
   }
 
-  if outcome.is_caught { "won" } else { "missed" }
+  tickets
+}
+
+fn World.ruling(self, outcome: Outcome) -> Ruling {
+  for ticket in @tickets_in_order(outcome) {
+    times_declared = @declared.count(other => other == ticket)
+    times_sent = outcome.sent.count(other => other == ticket)
+    if (times_declared, times_sent) != (1, 1) {
+      return :rejected(ticket, times_declared, times_sent)
+    }
+  }
+
+  if outcome.has_catch() { :won } else { :missed }
 }
 
 fn random_world(edit rng: random.Rng) -> World {
@@ -96,6 +143,7 @@ fn random_world(edit rng: random.Rng) -> World {
   (dx, dy) = steps[rng.below(4)]
   var world = World {
     picture: List.filled_by(5, y => copy symbols[7 * y..7 * y + 7]),
+    placed: [],
     shifts: Map.of_pairs([
       ('X', -1 - rng.below(6)),
       ('Y', -5 - rng.below(9)),
@@ -103,6 +151,10 @@ fn random_world(edit rng: random.Rng) -> World {
     ]),
     throw: Ticket { day: 12 + rng.below(3), hoop: 'T', dx, dy },
     declared: [],
+  }
+
+  for at, symbol in symbols {
+    if symbol is '/' | '\\' and rng.below(2) == 0 { world.placed.push((at % 7, at / 7)) }
   }
 
   // Half of the worlds are crowded with guesses, which are close in time so that the balls meet.
@@ -119,50 +171,115 @@ fn heading_of(ticket: Ticket) -> Heading {
   Heading.all[steps.find((ticket.dx, ticket.dy)) else panic("not a step")]
 }
 
+// The world's yard, before the player has placed anything.
+fn World.yard(self) -> Yard {
+  var picture = copy @picture
+  for (x, y) in @placed { picture[y][x] = '.' }
+  rows = picture.map(row => row.map(symbol => "{symbol}").join(""))
+  shifts = @shifts.map((letter, shift) => (letter, yard.Shift(shift)))
+  Yard(rows.map(row => row[..]), shifts, @placed.size)
+}
+
 fn plan_for(world: World) -> Plan {
-  rows = world.picture.map(row => row.map(symbol => "{symbol}").join(""))
-  shifts = world.shifts.map((letter, shift) => (letter, yard.Shift(shift)))
-  var plan = Plan(Yard(rows.map(row => row[..]), shifts, 0))
+  var plan = Plan(world.yard())
+  for (column, row) in world.placed {
+    plan.place(
+      Square { column, row },
+      if world.picture[row][column] == '/' { :rising } else { :falling },
+    )
+  }
+
   plan.aim(Throw { day: world.throw.day, heading: heading_of(world.throw) })
   for ticket in world.declared { plan.declare(ticket.day, ticket.hoop, heading_of(ticket)) }
   plan
 }
 
-// Returns the verdict, once the game and the model agree on it and on where every ball was.
-fn compare(world: World) -> Text {
-  plan = plan_for(world)
-  played = history.play_out(plan)
-  var sightings = List<Text>()
-  for record in played.days {
-    for move in record.moves.filter(each => each.stays_in_play()) {
-      square = move.ball.square
-      sightings.push("{record.day}: {square.column} {square.row} {steps[Int(move.ball.heading)]}")
-    }
-  }
-
-  verdict = match referee.judge(plan, played) {
-    :won => "won"
-    :missed => "missed"
-    :rejected(found) => "rejected on {found.arrival.day}"
-  }
-
-  expect sightings.sorted() == world.run().sightings.sorted()
-  expect verdict == world.verdict()
-  verdict
+fn ticket_of(arrival: Arrival) -> Ticket {
+  (dx, dy) = steps[Int(arrival.heading)]
+  Ticket { day: arrival.day, hoop: arrival.hoop.letter, dx, dy }
 }
 
-test "histories and verdicts match the model" {
-  var rng = random.new(1), verdicts = Map<Text, Int>()
-  for _ in 0..10_000 {
+fn sighting_of(world: World, day: Int, move: Move) -> Sighting {
+  ball = move.ball
+  ticket = if ball.origin is :arrived(arrival) { ticket_of(arrival) } else { world.throw }
+  (dx, dy) = steps[Int(ball.heading)]
+  event: Event = match move.fate {
+    :appears => :appears
+    :rolls_on => :rolls_on
+    :leaves_yard => :leaves_yard
+    :sinks => :sinks
+    :hits_thrower => :hits_thrower
+    :caught => :caught
+    :departs(_) => :departs
+  }
+
+  roller = Roller { ticket, x: ball.square.column, y: ball.square.row, dx, dy }
+  Sighting { day, roller, event, is_knocked: move.is_knocked }
+}
+
+// The game and the model have to agree on all that every ball did, and on the verdict.
+fn compare(world: World, outcome: Outcome) {
+  plan = plan_for(world)
+  played = history.play_out(plan)
+  sightings =
+    played.days.flat_map(record => record.moves.map(move => sighting_of(world, record.day, move)))
+  expect sightings.size == outcome.sightings.size
+  for sighting in outcome.sightings { expect sightings.has(sighting) }
+
+  ruling: Ruling = match referee.judge(plan, played) {
+    :won => :won
+    :missed => :missed
+    :rejected(found) => :rejected(ticket_of(found.arrival), found.times_declared, found.times_sent)
+  }
+
+  expect ruling == world.ruling(outcome)
+}
+
+// Tries three plans in each of `count` random yards.
+fn each_world<E>(count: Int, visit: fn(World, Outcome) fails E) {
+  var rng = random.new(1)
+  for _ in 0..count {
     var world = random_world(edit rng)
 
     // Declaring what was sent last time often settles into a consistent history.
     for _ in 0..3 {
-      verdicts.increment(compare(world))
-      world.declared = world.run().sent.filter(ticket => ticket.day >= 1)
+      outcome = world.run()
+      visit(world, outcome)
+      world.declared = outcome.sent.filter(ticket => ticket.day >= 1)
     }
   }
+}
 
-  // The worlds have to reach each kind of verdict often enough to test it.
-  for verdict in ["won", "missed", "rejected on 7"] { expect verdicts[verdict] >= 20 }
+test "histories and verdicts match the model" {
+  var seen = Map<Text, Int>()
+  each_world(10_000, (world, outcome) => {
+    compare(world, outcome)
+    match world.ruling(outcome) {
+      :won => seen.increment("won")
+      :missed => seen.increment("missed")
+      :rejected(ticket, _, times_sent) => {
+        seen.increment("rejected on {ticket.day}")
+        seen.increment(if times_sent == 0 { "never sent" } else { "not declared" })
+      }
+    }
+
+    if outcome.sightings.any(
+      each => each.is_knocked and world.placed.has((each.roller.x, each.roller.y))
+    ) {
+      seen.increment("a knock on the player's deflector")
+    }
+  })
+
+  // The worlds have to reach each of these often enough to test it.
+  for kind in [
+    "won",
+    "missed",
+    "rejected on 7",
+    "rejected on 0",
+    "never sent",
+    "not declared",
+    "a knock on the player's deflector",
+  ] {
+    expect seen[kind] >= 20
+  }
 }
