@@ -1,4 +1,6 @@
 import ./grid
+import ./model { World }
+import ./narrator
 
 // Returns the reply to the last line.
 fn Game.after(edit self, lines: [Str]) -> Text {
@@ -79,4 +81,63 @@ test "any sitting's replies fit an 80-column screen" (first_yard: u8, steps: Lis
   }
 
   for line in replies.join("\n").lines() { expect line.size <= 80 }
+}
+
+// The reply to `play`, in its parts.
+data Page {
+  film: List<Text>,
+  diary: List<Text>,
+  ledger: List<Text>,
+  conclusion: Text,
+  is_won: Bool,
+}
+
+// Types a world's plan into a game that has only that yard, and plays it.
+fn page_for(world: World) -> Page {
+  var game = Game { attempts: [Attempt { plan: Plan(world.yard()) }] }
+  for line in narrator.commands(world) { _ = game.respond(line) }
+  reply = game.respond("play")
+  (film, some(rest)) = reply.cut_text("{drawing.film_key}\n\n") else panic("no film")
+  (diary, ledger, conclusion) = match rest.split_text("\n\n").list() {
+    [diary, conclusion] => (diary, "", conclusion)
+    [diary, ledger, conclusion] => (
+      diary,
+      ledger.strip_prefix("Arrivals from the future:\n") else panic("no heading"),
+      conclusion,
+    )
+    else => panic("too many parts")
+  }
+
+  Page {
+    film: film.lines().map(line => Text(line)),
+    diary: diary.lines().map(line => Text(line)),
+    ledger: ledger.lines().map(line => Text(line)),
+    conclusion: conclusion.replace("\n", " "),
+    is_won: game.respond("yards").contains("(won)"),
+  }
+}
+
+test "the list of arrivals and the verdict that the player reads are the model's" {
+  var wins = 0
+  model.each_world(5000, (world, outcome) => {
+    page = page_for(world)
+    is_won = world.ruling(outcome) is :won
+    onward = if is_won {
+      " That's every yard. The catcher says that you were never late at all."
+    } else {
+      ""
+    }
+
+    expect page.ledger == narrator.ledger(world, outcome)
+    expect page.conclusion == narrator.conclusion(world, outcome) + onward
+    expect page.is_won == is_won
+
+    // A ball from nowhere can help, but nobody wins by having one caught.
+    if is_won {
+      expect narrator.thrown_ball_is_caught(world, outcome)
+      wins += 1
+    }
+  })
+
+  expect wins >= 20
 }

@@ -9,16 +9,16 @@ import ./referee
 import ./yard { Yard }
 
 // The steps east and south for each heading, clockwise from north.
-const steps = [(0, -1), (1, 0), (0, 1), (-1, 0)]
+pub const steps = [(0, -1), (1, 0), (0, 1), (-1, 0)]
 
 // A ball's start: from a hoop, or from 'T' for the throw.
-data Ticket { day: Int, hoop: Char, dx: Int, dy: Int }
-data Roller { ticket: Ticket, x: Int, y: Int, dx: Int, dy: Int }
+pub data Ticket { day: Int, hoop: Char, dx: Int, dy: Int }
+pub data Roller { ticket: Ticket, x: Int, y: Int, dx: Int, dy: Int }
 
-type Event = appears | rolls_on | leaves_yard | sinks | hits_thrower | caught | departs
-data Sighting { day: Int, roller: Roller, event: Event, is_knocked: Bool = false }
+pub type Event = appears | rolls_on | leaves_yard | sinks | hits_thrower | caught | departs
+pub data Sighting { day: Int, roller: Roller, event: Event, is_knocked: Bool = false }
 
-data World {
+pub data World {
   picture: List<List<Char>>,
   // The deflectors in the picture that are the player's, by column and row.
   placed: List<(Int, Int)>,
@@ -27,9 +27,9 @@ data World {
   declared: List<Ticket>,
 }
 
-data Outcome { sightings: List<Sighting>, sent: List<Ticket> }
+pub data Outcome { sightings: List<Sighting>, sent: List<Ticket> }
 
-type Ruling = won | missed | rejected(Ticket, times_declared: Int, times_sent: Int)
+pub type Ruling = won | missed | rejected(Ticket, times_declared: Int, times_sent: Int)
 
 fn World.roller_for(self, ticket: Ticket) -> Roller {
   for y, row in @picture {
@@ -74,7 +74,7 @@ fn World.roll(self, day: Int, roller: Roller, rollers: [Roller]) -> Sighting {
 }
 
 // The start that a ball makes by going into a hoop.
-fn World.ticket_for(self, departure: Sighting) -> Ticket {
+pub fn World.ticket_for(self, departure: Sighting) -> Ticket {
   roller = departure.roller
   hoop = @picture[roller.y][roller.x]
   Ticket { day: departure.day + @shifts[hoop], hoop, dx: roller.dx, dy: roller.dy }
@@ -107,10 +107,10 @@ fn World.run(self) -> Outcome {
   outcome
 }
 
-fn Outcome.has_catch(self) -> Bool { @sightings.any(sighting => sighting.event is :caught) }
+pub fn Outcome.has_catch(self) -> Bool { @sightings.any(sighting => sighting.event is :caught) }
 
 // Each ticket that was declared or sent, by day, then by hoop, and then clockwise from north.
-fn World.tickets_in_order(self, outcome: Outcome) -> List<Ticket> {
+pub fn World.tickets_in_order(self, outcome: Outcome) -> List<Ticket> {
   var tickets = List<Ticket>()
   for day in -27..=28 {
     for hoop in ['X', 'Y', 'Z'] {
@@ -124,7 +124,7 @@ fn World.tickets_in_order(self, outcome: Outcome) -> List<Ticket> {
   tickets
 }
 
-fn World.ruling(self, outcome: Outcome) -> Ruling {
+pub fn World.ruling(self, outcome: Outcome) -> Ruling {
   for ticket in @tickets_in_order(outcome) {
     times_declared = @declared.count(other => other == ticket)
     times_sent = outcome.sent.count(other => other == ticket)
@@ -172,7 +172,7 @@ fn heading_of(ticket: Ticket) -> Heading {
 }
 
 // The world's yard, before the player has placed anything.
-fn World.yard(self) -> Yard {
+pub fn World.yard(self) -> Yard {
   var picture = copy @picture
   for (x, y) in @placed { picture[y][x] = '.' }
   rows = picture.map(row => row.map(symbol => "{symbol}").join(""))
@@ -236,7 +236,7 @@ fn compare(world: World, outcome: Outcome) {
 }
 
 // Tries three plans in each of `count` random yards.
-fn each_world<E>(count: Int, visit: fn(World, Outcome) fails E) {
+pub fn each_world<E>(count: Int, visit: fn(World, Outcome) fails E) {
   var rng = random.new(1)
   for _ in 0..count {
     var world = random_world(edit rng)
