@@ -141,3 +141,42 @@ test "the list of arrivals and the verdict that the player reads are the model's
 
   expect wins >= 20
 }
+
+// Sorts a diary's lines by ball. Ball 1's story comes first.
+fn stories_in(diary: [Text]) -> List<List<Text>> {
+  var stories = List<List<Text>>(), day = ""
+  for line in diary {
+    (label, some(sentence)) = line.cut_text("Ball ") else panic("no ball")
+    (digits, some(deed)) = sentence.cut(' ') else panic("no deed")
+    number = digits.to_int() else panic("no number")
+    if not label.is_blank() { day = label.trim() }
+    stories.grow_to(number, [])
+    stories[number - 1].push("{day}: {deed}")
+  }
+
+  stories
+}
+
+// Cuts a film into its pictures. Each strip has six lines and a blank one, and a picture starts at
+// every 16th column.
+fn frames_in(film: [Text]) -> List<List<Text>> {
+  var frames = List<List<Text>>()
+  for strip in film.chunks(7) {
+    for left in 0..strip[0].size by 16 {
+      frames.push(strip[..6].map(line => Text(line[left..].first_bytes(16).trim_end())))
+    }
+  }
+
+  frames
+}
+
+test "the diary and the pictures show all that each of the model's balls does, and no more" {
+  model.each_world(2000, (world, outcome) => {
+    page = page_for(world)
+    stories = stories_in(page.diary)
+    thrown = narrator.thrown_stories(world, outcome)
+    expect stories.first_items(thrown.size) == thrown
+    expect stories.sorted() == narrator.all_stories(world, outcome).sorted()
+    expect frames_in(page.film) == narrator.frames(world, outcome)
+  })
+}

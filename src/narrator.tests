@@ -107,3 +107,77 @@ fn reason(world: World, ticket: Ticket) -> Text {
 
   "No ball comes out of {way(ticket)}, but one {that_way} {advice}"
 }
+
+// What the diary should say of one ball, with a line such as "Tue 9: is caught." for each event.
+fn story(world: World, outcome: Outcome, ticket: Ticket) -> List<Text> {
+  var lines = List<Text>()
+  for sighting in outcome.sightings.filter(each => each.roller.ticket == ticket) {
+    for deed in deeds(world, sighting) { lines.push("{day_name(sighting.day)}: {deed}.") }
+  }
+
+  lines
+}
+
+fn deeds(world: World, sighting: Sighting) -> List<Text> {
+  roller = sighting.roller
+  square = square_name(roller.x, roller.y)
+  heading = direction(roller.dx, roller.dy)
+  knock: List<Text> = if sighting.is_knocked { ["is knocked {heading} at {square}"] } else { [] }
+  deed: Text = match sighting.event {
+    :appears if roller.ticket.hoop == 'T' => "is thrown {heading}"
+    :appears => {
+      source = if world.shifts[roller.ticket.hoop] < 0 { "future" } else { "past" }
+      "comes out of {way(roller.ticket)}, from the {source}"
+    }
+    :rolls_on if world.picture[roller.y][roller.x] == 'C' =>
+      "rolls over the catcher's square, but it isn't last Tuesday"
+    :rolls_on => return knock
+    :leaves_yard => "rolls {heading} out of the yard from {square}"
+    :sinks => "sinks at {square}"
+    :hits_thrower => "hits you on the ankle, and stops"
+    :caught => "is caught"
+    :departs => {
+      next = world.ticket_for(sighting)
+      "goes into {way(next)}, bound for {day_name(next.day)}"
+    }
+  }
+
+  knock + [deed]
+}
+
+// The stories of balls 1, 2 and so on, for as long as those are copies of the thrown ball.
+pub fn thrown_stories(world: World, outcome: Outcome) -> List<List<Text>> {
+  thrown_copies(world, outcome).map(ticket => story(world, outcome, ticket))
+}
+
+pub fn all_stories(world: World, outcome: Outcome) -> List<List<Text>> {
+  outcome.sightings
+    .filter(each => each.event is :appears)
+    .map(each => story(world, outcome, each.roller.ticket))
+}
+
+// The name and then the rows of each day that has a ball.
+pub fn frames(world: World, outcome: Outcome) -> List<List<Text>> {
+  var frames = List<List<Text>>()
+  for day in 1..=28 {
+    today = outcome.sightings.filter(each => each.day == day)
+    if today.is_empty() { continue }
+
+    rows = List.filled_by(5, y => List.filled_by(7, x => mark(world, today, x, y)).join(" "))
+    frames.push([day_name(day)] + rows)
+  }
+
+  frames
+}
+
+fn mark(world: World, today: [Sighting], x: Int, y: Int) -> Text {
+  here = today.filter(
+    each => (each.roller.x, each.roller.y) == (x, y) and each.event is not :leaves_yard
+  )
+  only = here.first() else return "{world.picture[y][x]}"
+  if here.any(each => each.event is :caught) { return "@" }
+  if here.any(each => each.is_knocked) { return "*" }
+  if here.size > 1 { return "{here.size}" }
+  if only.event is :departs | :sinks | :hits_thrower { return "o" }
+  ["^", ">", "v", "<"][turns(only.roller.dx, only.roller.dy)]
+}
