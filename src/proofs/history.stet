@@ -42,7 +42,6 @@ proof fn recording_a_day(
   }
 
   prove moves_on(before, day).size == 0
-  prove moves_on(after, day) == today
   prove every other: Int {
     other == day or moves_on(after, other) == moves_on(before, other)
   }
@@ -60,6 +59,7 @@ spec fn rolls_onto(move: Move, square: Square, heading: Heading) -> Bool {
     and move.ball.heading == heading
 }
 
+// No two balls roll onto one square and end with the same heading.
 proof fn rolls_differ(
   plan: Plan,
   day: Day,
@@ -72,7 +72,6 @@ proof fn rolls_differ(
   claim moves.count(move => rolls_onto(move, square, heading)) <= 1
 
   rolls = moves.filter(move => move.fate is not :appears)
-  prove rolls.size == balls.size <= 1 << 48
   prove every j in 0..rolls.size {
     every i in 0..j {
       not (rolls_onto(rolls[i], square, heading) and rolls_onto(rolls[j], square, heading))
@@ -80,9 +79,8 @@ proof fn rolls_differ(
   } by {
     later = balls[j]
     at_most_one(balls, ball => ball.square == later.square and ball.heading == later.heading)
-    prove rolls[i] == motion.roll(plan, day, balls, balls[i])
-    prove rolls[j] == motion.roll(plan, day, balls, balls[j])
-    prove balls[i].square != balls[j].square or balls[i].heading != balls[j].heading
+
+    // The two balls were apart before they rolled, and a roll never merges balls.
     if rolls[i].fate is not :leaves_yard and rolls[j].fate is not :leaves_yard {
       motion.balls_never_merge(plan, day, balls, balls[i], balls[j])
     }
@@ -112,6 +110,7 @@ proof fn rolls_suit_squares(plan: Plan, day: Day, balls: [Ball], moves: [Move]) 
   }
 }
 
+// At most one ball makes the arrival, and only from the right day and one of the yard's hoops.
 spec fn departs_rightly(plan: Plan, day: Int, moves: [Move], arrival: Arrival) -> Bool {
   times_departing(moves, arrival) == 0
     or (times_departing(moves, arrival) == 1
@@ -178,6 +177,8 @@ spec fn newcomer(plan: Plan, day: Day, square: Square, heading: Heading) -> Ball
   Ball { origin, square, heading }
 }
 
+// This goes by induction on the day. A ball from the past left on an earlier day, when the balls
+// were apart, so it's due at most once.
 proof fn apart_until(plan: Plan, days: [DayRecord], day: Int) {
   require every each: Day { follows_rules(plan, days, each) }
   decreases day
@@ -212,8 +213,6 @@ proof fn apart_until(plan: Plan, days: [DayRecord], day: Int) {
     } by {
       day_ends_apart(plan, days, day, square, heading)
     }
-  } else {
-    prove moves_on(days, day).size == 0
   }
 }
 
@@ -229,11 +228,6 @@ proof fn departs_on_one_day(days: [DayRecord], arrival: Arrival, day: Int) {
   if days.last() is some(last) {
     earlier = days[..days.size - 1]
     departs_on_one_day(earlier, arrival, day)
-    prove days == earlier + [last]
-    prove days.flat_map(record => record.moves)
-      == earlier.flat_map(record => record.moves) + last.moves
-    prove moves_on(days, day)
-      == moves_on(earlier, day) + if last.day == day { last.moves } else { [] }
   }
 }
 
@@ -246,11 +240,6 @@ proof fn one_record_a_day(days: [DayRecord]) {
   if days.last() is some(last) {
     earlier = days[..days.size - 1]
     one_record_a_day(earlier)
-    prove days == earlier + [last]
-    prove every record in earlier { record.day < last.day }
     prove moves_on(earlier, last.day).size == 0
-    prove every day: Day {
-      moves_on(days, day) == moves_on(earlier, day) + if last.day == day { last.moves } else { [] }
-    }
   }
 }
