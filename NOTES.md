@@ -37,3 +37,4 @@
   yard's own deflectors can't be moved.
 - `play` needs a throw. Every yard is open from the start, and keeps its plan for the sitting.
   Nothing is saved between runs, and asking for a hint or the solution costs nothing.
+- The diary gives a knocked ball's heading at the end of the day, so after any deflector or post.

@@ -24,22 +24,48 @@ And this wins it:
 verdict: won, missed, or rejected at its earliest contradiction.
 
 ## What's proved
-- Given the days as they were played out, the verdict is a win exactly when a ball is caught, each
-  declared arrival matches exactly one departure into the past in day, hoop and direction, and each
-  such departure matches exactly one arrival. It's a rejection exactly when one of them doesn't.
-- The contradiction in a rejection is real, and there's none on an earlier day.
-- Each yard's solution, read by the game's own parser, is judged a win.
-- In one day's roll, a ball is knocked exactly when it reaches the same square as another or trades
-  squares with it. The other is knocked too, and two balls never merge into one. Away from
-  deflectors and posts, a knocked ball turns right and any other keeps its heading.
-- A ball is caught exactly when it reaches the catcher last Tuesday. A hoop takes every ball that
-  reaches it, and changes only its day.
-- A plan never has more deflectors than the yard gives, or one that's off the grass. A change to a
-  plan that's refused leaves it as it was.
+These hold for every yard and every plan, unless the program panics, which no test has seen it do.
+
+- **The days.** Each ball that a day leaves in play rolls exactly once on the next, up to day 28,
+  among all the others. The throw and each declared arrival appear exactly once, on their day, at
+  their square and with their heading. So does a ball that's sent forward, unless that's past day
+  28. Nothing else appears or rolls.
+- **A roll.** A ball moves one square, or leaves at the edge. It's knocked exactly when it reaches
+  the same square as another or trades squares with it, and then both turn right. After that, a
+  deflector turns it as a mirror would, and a post reverses it. Water and the thrower stop it, a
+  hoop changes only its day, and it's caught exactly when it reaches the catcher last Tuesday. Any
+  other ball rolls on.
+- **Copies never merge.** On no day do two balls in play have the same square and heading, and no
+  two ever go back to make the same arrival.
+- **The verdict.** It's a win exactly when a ball is caught, each declared arrival matches exactly
+  one departure into the past in day, hoop and direction, and each such departure matches exactly
+  one arrival. It's a rejection exactly when one of them doesn't.
+- **The contradiction** in a rejection is real, and none comes before it by day, then hoop, then
+  direction. It's the first one in the referee's tally, which has each arrival that was declared or
+  sent, once and in order, with its true counts.
+- **The closing words** say rightly whether there was a catch, give the referee's verdict, and for
+  a rejection name the contradiction's day.
+- **Each yard's solution,** read by the game's own parser, is judged a win.
+- **Changes to a plan.** A change is accepted exactly when the rules allow it. It then alters what
+  it names and nothing else, and one that's refused leaves the plan as it was. A plan never has more
+  deflectors than the yard gives, or one that's off the grass.
+- **A sitting.** A yard becomes won exactly when it's played with a throw and the verdict is a win,
+  and it stays won. Only an accepted change alters a plan, and only the current yard's. A line that
+  isn't understood changes nothing.
+
+## What's checked when a yard is made
+Its thrower and hoops stand on their own squares, and no two hoops share a letter. The proofs rely
+on this. The ten yards are made when the program is built, so a picture that breaks it won't build.
 
 ## What's only tested
-- Playing out the days one after another, including when balls appear, which way is right, and how
-  deflectors and posts turn a ball. Whole histories and verdicts are compared with a separate model
-  on 10,000 random yards.
+- Turning a picture into a yard, and a typed line into a command.
+- The rest of the reply to `play`, and putting it together: the pictures, the diary, the wording of
+  the tally as a list of arrivals, and the explanation of a contradiction. Plans in thousands of
+  random yards are typed into the game, and each of these is compared with what a separate model
+  says.
+- That the rules in the claims are the intended ones. Every move and the whole verdict are compared
+  with that model on 10,000 random yards, with the player's deflectors among them.
+- That a win is always a catch of the thrown ball, however many hoops later, and never of one from
+  nowhere.
 - That the first five yards have just one answer without a knock, and the last five have none.
-- Reading commands, the pictures, the wording of the report, and keeping track of the yards won.
+- The other replies, moving between yards, and reading and printing lines, on examples.
