@@ -23,6 +23,15 @@ test "typing each solution as it's shown wins the whole game" {
   expect game.respond("next") == "The yards run from 1 to 10."
 }
 
+test "the solution wins for a player who has already tried something else" {
+  var game = Game()
+  _ = game.after(["throw 13 east", "declare 8 X east"])
+  expect game.follow_solution().contains("YOU WIN!")
+
+  _ = game.after(["yard 2", "place e4 /"])
+  expect game.follow_solution().contains("YOU WIN!")
+}
+
 test "only a win marks a yard as won" {
   var game = Game()
   expect game.after(["throw 13 e", "declare 7 X e", "play"]).contains("REJECTED")
