@@ -77,19 +77,29 @@ test "hints come one at a time, for each yard" {
 // A generated letter would seldom be a hoop's, so those come from a short list.
 type Step = order(Command) | declare(calendar.Day, Bool, grid.Heading) | throw_and_play(plan.Throw)
 
+fn Game.take_step(edit self, step: Step) -> Text {
+  match step {
+    :order(order) => @obey(order)
+    :declare(day, is_x, heading) =>
+      @respond("declare {day} {if is_x { "X" } else { "Y" }} {heading.name}")
+    :throw_and_play(throw) => @after(["throw {throw.day} {throw.heading.name}", "play"])
+  }
+}
+
 test "any sitting's replies fit an 80-column screen" (first_yard: u8, steps: List<Step>) {
   var game = Game()
   var replies: List<Text> = [game.opening(), game.obey(:yard(1 + first_yard % 10))]
-  for step in steps {
-    replies.push(match step {
-      :order(order) => game.obey(order)
-      :declare(day, is_x, heading) =>
-        game.respond("declare {day} {if is_x { "X" } else { "Y" }} {heading.name}")
-      :throw_and_play(throw) => game.after(["throw {throw.day} {throw.heading.name}", "play"])
-    })
-  }
+  for step in steps { replies.push(game.take_step(step)) }
 
   for line in replies.join("\n").lines() { expect line.size <= 80 }
+}
+
+test "the solution wins after any sitting" (first_yard: u8, steps: List<Step>) {
+  var game = Game()
+  _ = game.obey(:yard(1 + first_yard % 10))
+  for step in steps { _ = game.take_step(step) }
+
+  expect game.follow_solution().contains("YOU WIN!")
 }
 
 // The reply to `play`, in its parts.
