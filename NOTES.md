@@ -14,7 +14,7 @@
 2. A history agrees with itself only if each arrival from the future matches exactly one departure
    in day, hoop and direction, and each departure matches exactly one arrival.
 3. When my history is rejected, I'm told a real contradiction, and there's no earlier one.
-4. Every yard can be won, by the solution that the game shows me.
+4. Every yard can be won, by the solution that the game shows me, whatever I've tried before.
 5. Copies that meet knock each other aside. None passes through another, or merges with it.
 6. I can't place more deflectors than the yard gives me, and a move that's refused changes nothing.
 

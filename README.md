@@ -45,7 +45,7 @@ These hold for every yard and every plan, unless the program panics, which no te
   sent, once and in order, with its true counts.
 - **The closing words** say rightly whether there was a catch, give the referee's verdict, and for
   a rejection name the contradiction's day.
-- **Each yard's solution,** read by the game's own parser, is judged a win.
+- **Each yard's solution,** read by the game's own parser, is judged a win from an empty plan.
 - **Changes to a plan.** A change is accepted exactly when the rules allow it. It then alters what
   it names and nothing else, and one that's refused leaves the plan as it was. A plan never has more
   deflectors than the yard gives, or one that's off the grass.
@@ -67,5 +67,6 @@ on this. The ten yards are made when the program is built, so a picture that bre
   with that model on 10,000 random yards, with the player's deflectors among them.
 - That a win is always a catch of the thrown ball, however many hoops later, and never of one from
   nowhere.
+- That typing what `solution` prints wins, whatever was tried before.
 - That the first five yards have just one answer without a knock, and the last five have none.
 - The other replies, moving between yards, and reading and printing lines, on examples.

@@ -61,7 +61,7 @@ fn Game.obey(edit self, order: Command) -> Text {
     :play => @play()
     :look => @look()
     :hint => @hint()
-    :solution => (@puzzle().solution + ["play"]).map(line => "  {line}").join("\n")
+    :solution => @solution()
     :yards => @list_yards()
     :yard(number) => @go_to(number)
     :next => @go_to(@current + 2)
@@ -137,6 +137,12 @@ fn Game.hint(edit self) -> Text {
   edit given = @attempts[@current].hints_given
   if given < hints.size { given += 1 }
   wrap("Hint {given} of {hints.size}: {hints[given - 1]}")
+}
+
+// The lines to type, whatever the player's plan is now.
+fn Game.solution(self) -> Text {
+  lines: List<Text> = ["clear"] + @puzzle().solution + ["play"]
+  lines.map(line => "  {line}").join("\n")
 }
 
 fn Game.list_yards(self) -> Text {

@@ -10,7 +10,7 @@ pub data Puzzle {
   story: Text,
   yard: Yard,
   hints: List<Text>,
-  // The lines that a player would type, before `play`.
+  // The lines that a player would type, between `clear` and `play`.
   solution: List<Text>,
 }
 

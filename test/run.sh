@@ -10,7 +10,7 @@ expect_count() {
 # Asks for each yard's solution, and types it back in.
 for yard in $(seq 1 10); do
   echo "yard $yard"
-  printf 'yard %s\nsolution\n' "$yard" | "$PROGRAM" | grep -E '^  (place|throw|declare|play)'
+  printf 'yard %s\nsolution\n' "$yard" | "$PROGRAM" | grep -E '^  (clear|place|throw|declare|play)'
 done > moves
 "$PROGRAM" < moves > out
 expect_count 10 'YOU WIN!'
