@@ -80,6 +80,11 @@ test "a ball that sends itself is pointed out" {
     .ends_with("It only exists because it sent itself.")
 }
 
+test "two balls that send themselves are both counted" {
+  lines = puzzles.all[9].solution + ["declare 21 X west", "declare 22 X west"]
+  expect told(10, lines.map(line => line[..])).contains("2 of those balls were never thrown.")
+}
+
 test "the tight turn in the fifth yard is a grandfather paradox" {
   tight_turn = [`place d1 \`, "place d3 /", "throw 14 e", "declare 11 X n", "declare 8 Y s"]
   expect told(5, tight_turn).contains("Ball 1 is knocked west at c3.\nThu 18  Ball 1 hits you")
