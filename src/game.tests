@@ -111,6 +111,9 @@ data Page {
   is_won: Bool,
 }
 
+// What follows a win in a game that has only one yard.
+const last_words = "That's every yard. The catcher says that you were never late at all."
+
 // Types a world's plan into a game that has only that yard, and plays it.
 fn page_for(world: World) -> Page {
   var game = Game { attempts: [Attempt { plan: Plan(world.yard()) }] }
@@ -141,11 +144,7 @@ test "the list of arrivals and the verdict that the player reads are the model's
   model.each_world(5000, (world, outcome) => {
     page = page_for(world)
     is_won = world.ruling(outcome) is :won
-    onward = if is_won {
-      " That's every yard. The catcher says that you were never late at all."
-    } else {
-      ""
-    }
+    onward = if is_won { " {last_words}" } else { "" }
 
     expect page.ledger == narrator.ledger(world, outcome)
     expect page.conclusion == narrator.conclusion(world, outcome) + onward
@@ -159,6 +158,14 @@ test "the list of arrivals and the verdict that the player reads are the model's
   })
 
   expect wins >= 20
+}
+
+test "a win says how many of its balls were never thrown" {
+  model.each_looped_world(300, (world, outcome) => {
+    page = page_for(world)
+    expect page.is_won
+    expect page.conclusion == "{narrator.conclusion(world, outcome)} {last_words}"
+  })
 }
 
 // Sorts a diary's lines by ball. Ball 1's story comes first.

@@ -250,6 +250,34 @@ pub fn each_world<E>(count: Int, visit: fn(World, Outcome) fails E) {
   }
 }
 
+// Tries `count` wins that have balls from nowhere, which a random yard hardly ever does. A ball in
+// the ring at Y sends itself, and two between the posts at Z send each other.
+pub fn each_looped_world<E>(count: Int, visit: fn(World, Outcome) fails E) {
+  picture = ["T.X.C..", ".......", `/Y\#Z.#`, `\./....`, "......."]
+  var rng = random.new(1)
+  for _ in 0..count {
+    var world = World {
+      picture: picture.map(row => row.char_list()),
+      placed: [],
+      shifts: Map.of_pairs([('X', -7), ('Y', -6), ('Z', -3)]),
+      throw: Ticket { day: 12, hoop: 'T', dx: 1, dy: 0 },
+      declared: [Ticket { day: 7, hoop: 'X', dx: 1, dy: 0 }],
+    }
+
+    for _ in 0..rng.below(4) {
+      world.declared.push_unique(Ticket { day: 1 + rng.below(22), hoop: 'Y', dx: 1, dy: 0 })
+    }
+
+    if rng.below(2) == 0 {
+      day = 1 + rng.below(24)
+      world.declared.push(Ticket { day, hoop: 'Z', dx: 1, dy: 0 })
+      world.declared.push(Ticket { day: day + 1, hoop: 'Z', dx: -1, dy: 0 })
+    }
+
+    visit(world, world.run())
+  }
+}
+
 test "histories and verdicts match the model" {
   var seen = Map<Text, Int>()
   each_world(10_000, (world, outcome) => {

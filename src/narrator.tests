@@ -75,12 +75,7 @@ pub fn conclusion(world: World, outcome: Outcome) -> Text {
   }
 
   verdict = match world.ruling(outcome) {
-    :won => "YOU WIN! This history agrees with itself."
-      + if has_unthrown_ball(world, outcome) {
-        " One of those balls was never thrown. It only exists because it sent itself."
-      } else {
-        ""
-      }
+    :won => "YOU WIN! This history agrees with itself.{remark_on_unthrown(world, outcome)}"
     :missed => "MISSED. This history agrees with itself, but it doesn't win."
     :rejected(ticket, _, _) =>
       "REJECTED. The earliest contradiction is on {day_name(ticket.day)}. {reason(world, ticket)}"
@@ -89,8 +84,16 @@ pub fn conclusion(world: World, outcome: Outcome) -> Text {
   "{opening} {verdict}"
 }
 
-fn has_unthrown_ball(world: World, outcome: Outcome) -> Bool {
-  outcome.sightings.count(each => each.event is :appears) > thrown_copies(world, outcome).size
+fn remark_on_unthrown(world: World, outcome: Outcome) -> Text {
+  thrown = thrown_copies(world, outcome)
+  match outcome.sightings.count(
+    each => each.event is :appears and not thrown.has(each.roller.ticket)
+  ) {
+    0 => ""
+    1 => " One of those balls was never thrown. It only exists because it sent itself."
+    count => " {count} of those balls were never thrown. "
+      + "They only exist because they sent themselves, or each other."
+  }
 }
 
 fn reason(world: World, ticket: Ticket) -> Text {
