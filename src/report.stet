@@ -125,15 +125,21 @@ pub fn conclusion(history: History, verdict: Verdict) -> List<Text> {
     :missed => paragraphs.push("MISSED. This history agrees with itself, but it doesn't win.")
     :won => {
       paragraphs.push("YOU WIN! This history agrees with itself.")
-      if numbered_copies(history).size > lifetime(history, :thrown).size {
-        paragraphs.push(
-          "One of those balls was never thrown. It only exists because it sent itself."
-        )
-      }
+      unthrown = numbered_copies(history).size - lifetime(history, :thrown).size
+      if unthrown > 0 { paragraphs.push(describe_unthrown(unthrown)) }
     }
   }
 
   paragraphs
+}
+
+fn describe_unthrown(count: Int) -> Text {
+  if count == 1 {
+    return "One of those balls was never thrown. It only exists because it sent itself."
+  }
+
+  "{count} of those balls were never thrown. "
+    + "They only exist because they sent themselves, or each other."
 }
 
 fn explain(contradiction: Tally) -> List<Text> {
