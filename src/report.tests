@@ -62,6 +62,16 @@ test "a ball that's sent back before the calendar is a contradiction" {
     """)
 }
 
+test "an arrival that's due to be sent after the calendar is blamed on the calendar" {
+  // On Sun 28, this ball is a square from the hoop, and rolling toward it.
+  lines = puzzles.all[9].solution + ["declare 23 X west"]
+  expect told(10, lines.map(line => line[..])).ends_with("""
+    REJECTED. The earliest contradiction is on Tue 23.
+    A ball comes out of hoop X heading west, but it would have to go in on Mon 1 March.
+    That's after day 28, when any ball that's still rolling is lost.
+    """)
+}
+
 test "a consistent history can be a day late" {
   expect told(1, ["throw 13 east", "declare 8 X east"]) == """
     Mon 8   Ball 2 comes out of hoop X heading east, from the future.
