@@ -160,6 +160,22 @@ test "the list of arrivals and the verdict that the player reads are the model's
   expect wins >= 20
 }
 
+test "the verdict is the model's for an arrival on any day of the calendar" {
+  var months = Set<Text>()
+  model.each_day_declared(100, (world, outcome) => {
+    page = page_for(world)
+    onward = if world.ruling(outcome) is :won { " {last_words}" } else { "" }
+    expect page.ledger == narrator.ledger(world, outcome)
+    expect page.conclusion == narrator.conclusion(world, outcome) + onward
+    for month in ["January", "March"] {
+      if page.conclusion.contains(month) { months.add(month) }
+    }
+  })
+
+  // The contradictions have to reach past both ends of the calendar.
+  expect months.size == 2
+}
+
 test "a win says how many of its balls were never thrown" {
   model.each_looped_world(300, (world, outcome) => {
     page = page_for(world)

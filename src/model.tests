@@ -250,6 +250,22 @@ pub fn each_world<E>(count: Int, visit: fn(World, Outcome) fails E) {
   }
 }
 
+// Tries an arrival on each day of the calendar, in each of `count` random yards. The throw's own
+// arrivals are declared too, so that the new one is often the earliest contradiction.
+pub fn each_day_declared<E>(count: Int, visit: fn(World, Outcome) fails E) {
+  var rng = random.new(1)
+  for _ in 0..count {
+    var world = World { ..random_world(edit rng), declared: [] }
+    sent = world.run().sent.filter(ticket => ticket.day >= 1)
+    for day in 1..=28 {
+      (dx, dy) = steps[rng.below(4)]
+      world.declared = sent
+      world.declared.push_unique(Ticket { day, hoop: ['X', 'Y'][rng.below(2)], dx, dy })
+      visit(world, world.run())
+    }
+  }
+}
+
 // Tries `count` wins that have balls from nowhere, which a random yard hardly ever does. A ball in
 // the ring at Y sends itself, and two between the posts at Z send each other.
 pub fn each_looped_world<E>(count: Int, visit: fn(World, Outcome) fails E) {

@@ -98,6 +98,11 @@ fn remark_on_unthrown(world: World, outcome: Outcome) -> Text {
 
 fn reason(world: World, ticket: Ticket) -> Text {
   that_way = "goes in that way on {sent_on(world, ticket)}."
+  if sent_on(world, ticket).ends_with("March") {
+    return "A ball comes out of {way(ticket)}, but it would have to go in on {sent_on(world, ticket)}. "
+      + "That's after day 28, when any ball that's still rolling is lost."
+  }
+
   if world.declared.has(ticket) {
     return "A ball comes out of {way(ticket)}, but none {that_way}"
   }
