@@ -33,7 +33,7 @@ pub const rules = """
 
   It's a slow ball: it rolls one square a day. A deflector turns it as a mirror
   would, and a post sends it straight back. It stops if it reaches the water,
-  the edge of the yard or you.
+  the edge of the yard or you. One that's still rolling after the 28th is lost.
 
   A ball that rolls into a hoop comes out of the same hoop on another day, with
   the same heading, and rolls on the day after. If that's a later day, it comes

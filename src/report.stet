@@ -150,6 +150,10 @@ fn explain(contradiction: Tally) -> List<Text> {
   ]
 
   match (contradiction.times_declared, contradiction.times_sent) {
+    (_, 0) if arrival.day - arrival.hoop.shift > calendar.last_day => paragraphs.append([
+      "A ball comes out of {way}, but it would have to go in on {departure_day(arrival)}.",
+      "That's after day {calendar.last_day}, when any ball that's still rolling is lost.",
+    ])
     (_, 0) => paragraphs.push(
       "A ball comes out of {way}, but none goes in that way on {departure_day(arrival)}."
     )
