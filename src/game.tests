@@ -1,5 +1,5 @@
 import ./grid
-import ./model { World }
+import ./model { Outcome, World }
 import ./narrator
 
 // Returns the reply to the last line.
@@ -111,9 +111,6 @@ data Page {
   is_won: Bool,
 }
 
-// What follows a win in a game that has only one yard.
-const last_words = "That's every yard. The catcher says that you were never late at all."
-
 // Types a world's plan into a game that has only that yard, and plays it.
 fn page_for(world: World) -> Page {
   var game = Game { attempts: [Attempt { plan: Plan(world.yard()) }] }
@@ -139,22 +136,29 @@ fn page_for(world: World) -> Page {
   }
 }
 
+// The list of arrivals, the closing words and the mark for a win all have to be the model's.
+fn compare_verdicts(page: Page, world: World, outcome: Outcome) {
+  is_won = world.ruling(outcome) is :won
+  onward = if is_won {
+    " That's every yard. The catcher says that you were never late at all."
+  } else {
+    ""
+  }
+
+  expect page.ledger == narrator.ledger(world, outcome)
+  expect page.conclusion == narrator.conclusion(world, outcome) + onward
+  expect page.is_won == is_won
+
+  // A ball from nowhere can help, but nobody wins by having one caught.
+  if is_won { expect narrator.thrown_ball_is_caught(world, outcome) }
+}
+
 test "the list of arrivals and the verdict that the player reads are the model's" {
   var wins = 0
   model.each_world(5000, (world, outcome) => {
     page = page_for(world)
-    is_won = world.ruling(outcome) is :won
-    onward = if is_won { " {last_words}" } else { "" }
-
-    expect page.ledger == narrator.ledger(world, outcome)
-    expect page.conclusion == narrator.conclusion(world, outcome) + onward
-    expect page.is_won == is_won
-
-    // A ball from nowhere can help, but nobody wins by having one caught.
-    if is_won {
-      expect narrator.thrown_ball_is_caught(world, outcome)
-      wins += 1
-    }
+    compare_verdicts(page, world, outcome)
+    if page.is_won { wins += 1 }
   })
 
   expect wins >= 20
@@ -164,9 +168,7 @@ test "the verdict is the model's for an arrival on any day of the calendar" {
   var months = Set<Text>()
   model.each_day_declared(100, (world, outcome) => {
     page = page_for(world)
-    onward = if world.ruling(outcome) is :won { " {last_words}" } else { "" }
-    expect page.ledger == narrator.ledger(world, outcome)
-    expect page.conclusion == narrator.conclusion(world, outcome) + onward
+    compare_verdicts(page, world, outcome)
     for month in ["January", "March"] {
       if page.conclusion.contains(month) { months.add(month) }
     }
@@ -180,7 +182,7 @@ test "a win says how many of its balls were never thrown" {
   model.each_looped_world(300, (world, outcome) => {
     page = page_for(world)
     expect page.is_won
-    expect page.conclusion == "{narrator.conclusion(world, outcome)} {last_words}"
+    compare_verdicts(page, world, outcome)
   })
 }
 
