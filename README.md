@@ -30,11 +30,12 @@ These hold for every yard and every plan, unless the program panics, which no te
   among all the others. The throw and each declared arrival appear exactly once, on their day, at
   their square and with their heading. So does a ball that's sent forward, unless that's past day
   28. Nothing else appears or rolls.
-- **A roll.** A ball moves one square, or leaves at the edge. It's knocked exactly when it reaches
-  the same square as another or trades squares with it, and then both turn right. After that, a
+- **A roll.** A ball moves one square, or leaves at the edge. It's knocked exactly when it rolls
+  onto the same square as another or trades squares with it, and then both turn right. After that, a
   deflector turns it as a mirror would, and a post reverses it. Water and the thrower stop it, a
   hoop changes only its day, and it's caught exactly when it reaches the catcher last Tuesday. Any
-  other ball rolls on.
+  other ball rolls on. A ball doesn't roll on the day that it's thrown or comes out of a hoop, so
+  nothing knocks it then, even on its own square.
 - **Copies never merge.** On no day do two balls in play have the same square and heading, and no
   two ever go back to make the same arrival.
 - **The verdict.** It's a win exactly when a ball is caught, each declared arrival matches exactly
@@ -58,11 +59,11 @@ Its thrower and hoops stand on their own squares, and no two hoops share a lette
 on this. The ten yards are made when the program is built, so a picture that breaks it won't build.
 
 ## What's only tested
-- Turning a picture into a yard, and a typed line into a command.
+- Turning a picture into a yard, a typed line into a command, and a day into its name.
 - The rest of the reply to `play`, and putting it together: the pictures, the diary, the wording of
-  the tally as a list of arrivals, and the explanation of a contradiction. Plans in thousands of
-  random yards are typed into the game, and each of these is compared with what a separate model
-  says.
+  the tally as a list of arrivals, the explanation of a contradiction, and the count of balls that
+  were never thrown. Plans in thousands of random yards are typed into the game, and each of these
+  is compared with what a separate model says.
 - That the rules in the claims are the intended ones. Every move and the whole verdict are compared
   with that model on 10,000 random yards, with the player's deflectors among them.
 - That a win is always a catch of the thrown ball, however many hoops later, and never of one from
