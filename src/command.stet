@@ -23,6 +23,8 @@ pub type Command =
   | yards
   | yard(Int)
   | next
+  | build
+  | draft
   | rules
   | help
   | quit
@@ -66,6 +68,8 @@ pub fn parse(line: Str) -> Command {
     ["solution"] => :solution
     ["yards"] => :yards
     ["next"] => :next
+    ["build"] => :build
+    ["draft"] => :draft
     ["rules"] => :rules
     ["help"] => :help
     ["quit"] => :quit

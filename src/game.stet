@@ -14,8 +14,16 @@ const screen_width = 78.0
 
 type Attempt { plan: Plan, hints_given: Size = 0, is_won: Bool = false }
 
-pub type Game { attempts: List<Attempt>, current: Size = 0, pub readonly is_over: Bool = false }
-  claim @current < @attempts.size
+// Where the player is. Yards are counted from 0 here.
+type Place = yard(Size) | draft
+
+pub type Game {
+  attempts: List<Attempt>,
+  draft: Plan? = none,
+  place: Place = :yard(0),
+  pub readonly is_over: Bool = false,
+}
+  claim if @place is :yard(at) { at < @attempts.size } else { @draft is not none }
 
 pub fn Game.new() -> Game {
   Game { attempts: puzzles.all.map(puzzle => Attempt { plan: Plan(puzzle.yard) }) }
@@ -34,18 +42,33 @@ pub fn Game.respond(edit self, line: Str) -> Text {
   @obey(command.parse(line) catch mistake { return mistake.message })
 }
 
+spec fn is_obeyed(order: Command, before: Game, after: Game) -> Bool {
+  yards_obey(order, before, after) and draft_obeys(order, before, after)
+}
+
 // Only a change that's allowed alters a plan, and only a winning `play` marks a yard as won.
 // Neither touches another yard.
-spec fn is_obeyed(order: Command, before: Game, after: Game) -> Bool {
+spec fn yards_obey(order: Command, before: Game, after: Game) -> Bool {
   after.attempts.size == before.attempts.size and every at, was in before.attempts {
     now = after.attempts[at]
-    is_here = at == before.current
+    is_here = before.place is :yard(current) and current == at
     now.is_won == (was.is_won or (is_here and order is :play and wins(was.plan)))
       and if is_here and order is :change(change) and change.is_allowed(was.plan) {
         change.leads(was.plan, now.plan)
       } else {
         identical(now.plan, was.plan)
       }
+  }
+}
+
+// `build` copies the plan at hand into the draft. After that, only what's allowed there alters it.
+spec fn draft_obeys(order: Command, before: Game, after: Game) -> Bool {
+  was = before.plan()
+  match (order, before.place) {
+    (:build, _) => after.place is :draft and identical(after.plan(), was)
+    (:change(change), :draft) if change.is_allowed(was) =>
+      after.place is :draft and change.leads(was, after.plan())
+    else => identical(after.draft, before.draft)
   }
 }
 
@@ -56,28 +79,37 @@ fn wins(plan: Plan) -> Bool {
 fn Game.obey(edit self, order: Command) -> Text {
   claim is_obeyed(order, old self, self)
 
-  match order {
-    :change(change) => @change(change)
-    :play => @play()
-    :look => @look()
-    :hint => @hint()
-    :solution => @solution()
-    :yards => @list_yards()
-    :yard(number) => @go_to(number)
-    :next => @go_to(@current + 2)
-    :rules => pages.rules
-    :help => pages.help
-    :quit => {
+  match (order, @place) {
+    (:change(change), _) => @change(change)
+    (:play, _) => @play()
+    (:look, _) => @look()
+    (:hint, :yard(at)) => @hint(at)
+    (:solution, :yard(at)) => @solution(at)
+    (:next, :yard(at)) => @go_to(at + 2)
+    (:hint | :solution | :next, :draft) => "That doesn't work in the draft."
+    (:yards, _) => @list_yards()
+    (:yard(number), _) => @go_to(number)
+    (:build, _) => @build()
+    (:draft, _) => @go_to_draft()
+    (:rules, _) => pages.rules
+    (:help, _) => pages.help
+    (:quit, _) => {
       @is_over = true
       "See you last Tuesday."
     }
   }
 }
 
-fn Game.puzzle(self) -> read Puzzle { puzzles.all[@current] }
+// The plan for the yard or the draft that the player is in.
+fn Game.plan(self) -> edit Plan {
+  match @place {
+    :yard(at) => @attempts[at].plan
+    :draft => @draft else panic("the player is in the draft, so there is one")
+  }
+}
 
 fn Game.change(edit self, change: Change) -> Text {
-  edit plan = @attempts[@current].plan
+  edit plan = @plan()
   change.apply(edit plan) catch refusal { return describe_refusal(refusal) }
 
   if change is :throw(_) | :declare(_) | :retract(_) { summary(plan) } else { overview(plan) }
@@ -94,7 +126,7 @@ table describe_refusal(refusal: Refusal) -> Str {
 }
 
 fn Game.play(edit self) -> Text {
-  plan = @attempts[@current].plan
+  plan = @plan()
   if plan.throw is none { return "Choose a throw first, as in: throw 12 east" }
 
   played = history.play_out(plan)
@@ -108,7 +140,7 @@ fn Game.play(edit self) -> Text {
   lines.push("")
   lines.append(report.conclusion(played, verdict).map(paragraph => wrap(paragraph)))
   if verdict is :won {
-    @attempts[@current].is_won = true
+    if @place is :yard(at) { @attempts[at].is_won = true }
     lines.push(@way_onward())
   }
 
@@ -116,9 +148,10 @@ fn Game.play(edit self) -> Text {
 }
 
 fn Game.way_onward(self) -> Text {
+  :yard(at) = @place else return "To keep this yard, type keep and a title."
   if @attempts.all(attempt => attempt.is_won) {
     "That's every yard. The catcher says that you were never late at all."
-  } else if @current + 1 < @attempts.size {
+  } else if at + 1 < @attempts.size {
     "Type next for the next yard."
   } else {
     "Type yards to see which are left."
@@ -126,29 +159,30 @@ fn Game.way_onward(self) -> Text {
 }
 
 fn Game.look(self) -> Text {
-  puzzle = @puzzle()
-  heading = "Yard {@current + 1} of {@attempts.size}: {puzzle.title}"
-  "{heading}\n{wrap(puzzle.story)}\n\n{overview(@attempts[@current].plan)}"
+  :yard(at) = @place else return "Draft\n\n{overview(@plan())}"
+  puzzle = puzzles.all[at]
+  heading = "Yard {at + 1} of {@attempts.size}: {puzzle.title}"
+  "{heading}\n{wrap(puzzle.story)}\n\n{overview(@plan())}"
 }
 
 // Gives the hints in order, and then the last one again.
-fn Game.hint(edit self) -> Text {
-  hints = puzzles.all[@current].hints
-  edit given = @attempts[@current].hints_given
+fn Game.hint(edit self, at: Size) -> Text {
+  hints = puzzles.all[at].hints
+  edit given = @attempts[at].hints_given
   if given < hints.size { given += 1 }
   wrap("Hint {given} of {hints.size}: {hints[given - 1]}")
 }
 
 // The lines to type, whatever the player's plan is now.
-fn Game.solution(self) -> Text {
-  lines: List<Text> = ["clear"] + @puzzle().solution + ["play"]
+fn Game.solution(self, at: Size) -> Text {
+  lines: List<Text> = ["clear"] + puzzles.all[at].solution + ["play"]
   lines.map(line => "  {line}").join("\n")
 }
 
 fn Game.list_yards(self) -> Text {
   var lines = List<Text>()
   for index, attempt in @attempts {
-    marker = if index == @current { ">" } else { " " }
+    marker = if @place == :yard(index) { ">" } else { " " }
     status = if attempt.is_won { " (won)" } else { "" }
     lines.push("{marker}{"{index + 1}".pad_start(3)}  {puzzles.all[index].title}{status}")
   }
@@ -158,7 +192,18 @@ fn Game.list_yards(self) -> Text {
 
 fn Game.go_to(edit self, number: Int) -> Text {
   if not (1 <= number <= @attempts.size) { return "The yards run from 1 to {@attempts.size}." }
-  @current = number - 1
+  @place = :yard(number - 1)
+  @look()
+}
+
+fn Game.build(edit self) -> Text {
+  @draft = @plan()
+  @go_to_draft()
+}
+
+fn Game.go_to_draft(edit self) -> Text {
+  if @draft is none { return "There's no draft yet. Type build to start one." }
+  @place = :draft
   @look()
 }
 

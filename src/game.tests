@@ -74,6 +74,36 @@ test "hints come one at a time, for each yard" {
   expect game.after(["yard {each(2..=10)}", "hint"]).starts_with("Hint 1 of 2: ")
 }
 
+test "the draft is a copy of a yard and its plan, which lasts until the next build" {
+  var game = Game()
+  expect game.respond("draft") == "There's no draft yet. Type build to start one."
+
+  yard = game.after(["yard 3", "throw 12 e", "declare 5 X s", "place f5 /"])
+  expect game.respond("build") == "Draft\n\n{yard}"
+
+  draft = game.respond("remove f5")
+  expect game.respond("yard 3").ends_with(yard)
+  expect game.after(["clear", "draft"]) == "Draft\n\n{draft}"
+  expect game.respond(each("build", "look")) == "Draft\n\n{draft}"
+  expect game.after(["yard 1", "build", "yard 2", "draft"]).contains(". T . X . C .")
+}
+
+test "a win in the draft marks nothing, and the list of yards leaves it out" {
+  var game = Game()
+  yards = game.respond("yards")
+  expect game.after(["build", "throw 12 e", "declare 7 X e", "play"])
+    .ends_with("agrees with itself.\nTo keep this yard, type keep and a title.")
+  expect game.respond("yards") == yards.replace(">", " ")
+}
+
+test "the draft has no hint, solution or next yard" {
+  var game = Game()
+  draft = game.respond("build")
+  expect game.respond(each("hint", "solution", "next")) == "That doesn't work in the draft."
+  expect game.respond("yard 11") == "The yards run from 1 to 10."
+  expect game.respond("look") == draft
+}
+
 // A generated letter would seldom be a hoop's, so those come from a short list.
 type Step = order(Command) | declare(calendar.Day, Bool, grid.Heading) | throw_and_play(plan.Throw)
 
@@ -99,6 +129,8 @@ test "the solution wins after any sitting" (first_yard: u8, steps: List<Step>) {
   _ = game.obey(:yard(1 + first_yard % 10))
   for step in steps { _ = game.take_step(step) }
 
+  // The draft has no solution to show.
+  if game.place is :draft { _ = game.obey(:yard(1 + first_yard % 10)) }
   expect game.follow_solution().contains("YOU WIN!")
 }
 

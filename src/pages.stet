@@ -21,6 +21,9 @@ pub const help = `
   yard 3, next       go to another yard
   rules, help, quit
 
+  build              copy this yard and your plan into a new draft
+  draft              go back to the draft, which has no hint, solution or next
+
   North is up. You can shorten a direction to n, e, s or w.
   `
 
