@@ -123,6 +123,8 @@ table describe_refusal(refusal: Refusal) -> Str {
   :hoop_sends_forward => "That hoop sends balls forward, and they come out by themselves."
   :already_declared   => "You've already declared that arrival."
   :not_declared       => "You haven't declared that arrival."
+  :square_in_use      => "That square holds you, the catcher or one of your deflectors."
+  :too_many_placed    => "Remove some of your deflectors first."
 }
 
 fn Game.play(edit self) -> Text {

@@ -1,7 +1,7 @@
 // What the player chooses in a yard: the deflectors, the throw and the arrivals from the future.
 import ./calendar { ThrowDay }
 import ./grid { Heading, Slant, Square }
-import ./yard { Hoop, Tile, Yard }
+import ./yard { Allowance, Hoop, Piece, Tile, Yard, has_only_put }
 
 pub data Throw { day: ThrowDay, heading: Heading }
 
@@ -20,6 +20,8 @@ pub type Refusal =
   | hoop_sends_forward
   | already_declared
   | not_declared
+  | square_in_use
+  | too_many_placed
 
 pub type Plan {
   pub readonly yard: Yard,
@@ -147,4 +149,60 @@ pub spec fn changes_only_arrival(
 
 fn Plan.hoop(self, letter: Char) -> Hoop {
   @yard.hoops.first_where(hoop => hoop.letter == letter) else fail Refusal.no_such_hoop
+}
+
+// Changes a square of the yard itself.
+pub fn Plan.put(edit self, square: Square, piece: Piece) {
+  claim succeeds
+    == ((old @yard).tile(square) is not :thrower | :catcher and not @deflectors.has(square))
+  claim if succeeds { has_only_put(old @yard, @yard, square, piece) }
+  claim follows_hoops(old self, self)
+  claim if fails { identical(self, old self) }
+
+  if @yard.tile(square) is :thrower | :catcher or @deflectors.has(square) {
+    fail Refusal.square_in_use
+  }
+
+  @yard.put(square, piece)
+  @arrivals = moved_to(@yard.hoops, @arrivals)
+}
+
+// The arrivals that can still be declared at these hoops, which are matched by their letters.
+fn moved_to(hoops: [Hoop], arrivals: [Arrival]) -> List<Arrival> {
+  arrivals.filter_map(arrival => {
+    hoop = try hoops.first_where(each => each.letter == arrival.hoop.letter and each.sends_back())
+    Arrival { ..arrival, hoop }
+  })
+}
+
+// The throw and the deflectors stay. So does each declaration, exactly if there's still a hoop of
+// its letter that sends back.
+pub spec fn follows_hoops(before: Plan, after: Plan) -> Bool {
+  after.throw == before.throw
+    and identical(after.deflectors, before.deflectors)
+    and (every arrival in after.arrivals {
+      before.declares(arrival.day, arrival.hoop.letter, arrival.heading)
+    })
+    and (every arrival in before.arrivals {
+      after.declares(arrival.day, arrival.hoop.letter, arrival.heading)
+        == any hoop in after.yard.hoops { hoop.letter == arrival.hoop.letter and hoop.shift < 0 }
+    })
+}
+
+// Changes how many deflectors the yard gives.
+pub fn Plan.allow(edit self, count: Allowance) {
+  claim succeeds == (@deflectors.size <= count)
+  claim if succeeds { allows_only(old self, self, count) }
+  claim if fails { identical(self, old self) }
+
+  if count < @deflectors.size { fail Refusal.too_many_placed }
+  @yard.allow(count)
+}
+
+pub spec fn allows_only(before: Plan, after: Plan, count: Int) -> Bool {
+  after.yard.deflector_limit == count
+    and (every square: Square { after.yard.tile(square) == before.yard.tile(square) })
+    and after.throw == before.throw
+    and identical(after.deflectors, before.deflectors)
+    and after.arrivals == before.arrivals
 }

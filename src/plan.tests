@@ -40,3 +40,62 @@ test "an arrival is declared once, at a hoop that sends back" {
   expect plan.retract(7, 'X', :east) fails :not_declared
   expect plan.arrivals.map(arrival => arrival.heading) == [:west]
 }
+
+fn declared(plan: Plan) -> List<Text> {
+  plan.arrivals.map(
+    each => "{each.day} {each.hoop.letter} {each.hoop.square.name()} {each.hoop.shift}"
+  )
+}
+
+test "nothing is put on the thrower, the catcher or one of the player's deflectors" (piece: Piece) {
+  var plan = empty_plan()
+  plan.place(at("a3"), :rising)
+  expect plan.put(at(each("a1", "g1", "a3")), piece) fails :square_in_use
+}
+
+test "a deflector that's put is the yard's own" {
+  var plan = empty_plan()
+  plan.put(at("a2"), :deflector(:falling))
+  expect plan.tile(at("a2")) == :deflector(:falling)
+  expect plan.remove(at("a2")) fails :no_deflector_there
+}
+
+test "the thrower, the catcher and a hoop leave grass behind" {
+  var plan = empty_plan()
+  plan.put(at("a2"), :thrower)
+  plan.put(at("b2"), :catcher)
+  plan.put(at("c2"), :hoop('Y', -1))
+  expect plan.tile(at(each("a1", "g1", "e1"))) == :grass
+  expect plan.yard.thrower == at("a2")
+}
+
+test "declarations stay with a hoop that moves or changes its days" {
+  var plan = empty_plan()
+  plan.declare(7, 'X', :east)
+  plan.put(at("c1"), :hoop('X', -5))
+  expect declared(plan) == ["7 X c1 -5"]
+
+  plan.put(at("e1"), :hoop('X', -28))
+  expect declared(plan) == ["7 X e1 -28"]
+}
+
+test "declarations go when their hoop is replaced or sends forward" {
+  var plan = empty_plan()
+  plan.put(at("e1"), :hoop('Y', -2))
+  plan.declare(7, 'X', :east)
+  plan.declare(8, 'Y', :east)
+  plan.put(at("c1"), each(Piece.grass, Piece.thrower, Piece.hoop('W', -3), Piece.hoop('X', 3)))
+  expect declared(plan) == ["8 Y e1 -2"]
+
+  plan.put(at("c3"), :hoop('X', -3))
+  expect declared(plan) == ["8 Y e1 -2"]
+}
+
+test "the yard never gives fewer deflectors than are placed" {
+  var plan = empty_plan()
+  plan.place(at("a3"), :rising)
+  expect plan.allow(0) fails :too_many_placed
+
+  plan.allow(1)
+  expect plan.place(at("b3"), :rising) fails :no_deflector_left
+}

@@ -22,6 +22,53 @@ pub fn Tile.symbol(self) -> Char {
   }
 }
 
+// The limits on a yard that a player builds.
+pub type HoopLetter = Char where it is 'W'..='Z'
+pub type Allowance = Int where 0 <= it <= 9
+
+// A tile that hasn't been given a square yet.
+pub type Piece =
+  | grass
+  | pond
+  | post
+  | deflector(Slant)
+  | hoop(HoopLetter, Shift)
+  | thrower
+  | catcher
+
+// A hoop takes more than its symbol to describe, so this doesn't know them.
+pub table Piece.from_symbol(symbol: Char) -> Piece? {
+  '.'  => :grass
+  '~'  => :pond
+  '#'  => :post
+  '/'  => :deflector(:rising)
+  '\\' => :deflector(:falling)
+  'T'  => :thrower
+  'C'  => :catcher
+  else => none
+}
+
+pub fn Piece.on(self, square: Square) -> Tile {
+  match self {
+    :grass => :grass
+    :pond => :pond
+    :post => :post
+    :deflector(slant) => :deflector(slant)
+    :hoop(letter, shift) => :hoop(Hoop { letter, square, shift })
+    :thrower => :thrower
+    :catcher => :catcher
+  }
+}
+
+// There's only one thrower, one catcher and one hoop of each letter, so putting one moves it.
+fn Piece.moves_from(self, tile: Tile) -> Bool {
+  match (self, tile) {
+    (:thrower, :thrower) | (:catcher, :catcher) => true
+    (:hoop(letter, _), :hoop(hoop)) => letter == hoop.letter
+    else => false
+  }
+}
+
 pub type Yard {
   // Any square that isn't listed is grass.
   features: Map<Square, Tile>,
@@ -61,22 +108,44 @@ pub fn Yard.new(picture: [Str], shifts: [(Char, Shift)], deflector_limit: Size) 
 }
 
 fn read_tile(symbol: Char, square: Square, shifts: [(Char, Shift)]) -> Tile {
-  match symbol {
-    '.' => :grass
-    '~' => :pond
-    '#' => :post
-    '/' => :deflector(:rising)
-    '\\' => :deflector(:falling)
-    'T' => :thrower
-    'C' => :catcher
-    else => {
-      (letter, shift) = shifts.first_where(pair => pair.0 == symbol) else panic("unknown symbol")
-      :hoop(Hoop { letter, square, shift })
-    }
-  }
+  if Piece.from_symbol(symbol) is some(piece) { return piece.on(square) }
+
+  (letter, shift) = shifts.first_where(pair => pair.0 == symbol) else panic("unknown symbol")
+  :hoop(Hoop { letter, square, shift })
 }
 
 pub fn Yard.tile(self, square: Square) -> Tile { @features.get(square) else :grass }
+
+pub fn Yard.put(edit self, square: Square, piece: Piece) {
+  require @tile(square) is not :thrower
+  claim has_only_put(old self, self, square, piece)
+
+  var features = copy @features, hoops = copy @hoops
+  features.retain((other, tile) => other != square and not piece.moves_from(tile))
+  hoops.retain(hoop => hoop.square != square and not piece.moves_from(:hoop(hoop)))
+
+  tile = piece.on(square)
+  if tile is not :grass { features[square] = tile }
+  if tile is :hoop(hoop) { hoops.push(hoop) }
+  hoops.sort_by(hoop => hoop.letter)
+  thrower = if piece is :thrower { square } else { @thrower }
+  self = Yard { ..self, features, thrower, hoops }
+}
+
+// The piece is on its square. If it's the thrower, the catcher or a hoop, there's grass where it
+// stood before. The rest of the yard is as it was.
+pub spec fn has_only_put(before: Yard, after: Yard, square: Square, piece: Piece) -> Bool {
+  after.deflector_limit == before.deflector_limit and every other: Square {
+    was = before.tile(other)
+    has_left = (piece is :thrower and was is :thrower)
+      or (piece is :catcher and was is :catcher)
+      or (piece is :hoop(letter, _) and was is :hoop(hoop) and hoop.letter == letter)
+    after.tile(other)
+      == if other == square { piece.on(square) } else if has_left { :grass } else { was }
+  }
+}
+
+pub fn Yard.allow(edit self, count: Allowance) { @deflector_limit = count }
 
 test "a yard holds what its picture shows" (square: Square) {
   picture = ["Y......", `.T./\..`, "...~#..", "..X....", "......C"]
