@@ -1,7 +1,8 @@
 // Reads the lines that the player types.
 import ./calendar { Day, ThrowDay }
 import ./grid { Heading, Slant, Square }
-import ./plan { Plan, Throw, changes_only_arrival, changes_only_square }
+import ./plan { Plan, Throw, allows_only, changes_only_arrival, changes_only_square, follows_hoops }
+import ./yard { Allowance, HoopLetter, Piece, Shift, has_only_put }
 
 // An arrival as the player names it. The yard may have no such hoop.
 pub data Declaration { day: Day, letter: Char, heading: Heading }
@@ -14,8 +15,12 @@ pub type Change =
   | retract(Declaration)
   | clear
 
+// A change to the yard itself, which only the draft takes.
+pub type Edit = put(Square, Piece) | allow(Allowance)
+
 pub type Command =
   | change(Change)
+  | alter(Edit)
   | play
   | look
   | hint
@@ -43,6 +48,11 @@ pub table Mistake | message: Str {
   bad_slant       | `A deflector's slant is / or \.`
   bad_hoop        | "A hoop is named by its letter, such as X."
   bad_heading     | "The directions are north, east, south and west, or n, e, s and w."
+  bad_put         | "Give a square and what to put there, as in: put c4 # or put d3 X -7"
+  bad_piece       | `You can put . ~ # / \ T or C, or a hoop and its days, as in: put d3 X -7`
+  bad_hoop_letter | "The hoops are W, X, Y and Z."
+  bad_shift       | "A hoop sends 1 to 28 days either way, as in -7 for back or 2 for forward."
+  bad_allow       | "Give a number of deflectors from 0 to 9, as in: allow 2"
 }
 
 pub fn parse(line: Str) -> Command {
@@ -61,6 +71,12 @@ pub fn parse(line: Str) -> Command {
     ["retract", ..] => fail Mistake.bad_retract
     ["yard", number] => :yard(number.to_int() else fail Mistake.bad_yard)
     ["yard", ..] => fail Mistake.bad_yard
+    ["put", square, symbol] => :alter(:put(parse_square(square), parse_piece(symbol)))
+    ["put", square, letter, days] =>
+      :alter(:put(parse_square(square), :hoop(parse_hoop_letter(letter), parse_shift(days))))
+    ["put", ..] => fail Mistake.bad_put
+    ["allow", count] => :alter(:allow(parse_allowance(count)))
+    ["allow", ..] => fail Mistake.bad_allow
     ["clear"] => :change(:clear)
     ["play"] => :play
     ["look"] => :look
@@ -103,6 +119,23 @@ fn parse_square(word: Str) -> Square { Square.from_name(word) else fail Mistake.
 
 fn parse_slant(word: Str) -> Slant {
   Slant.all.first_where(slant => word == "{slant.symbol}") else fail Mistake.bad_slant
+}
+
+fn parse_piece(word: Str) -> Piece {
+  [symbol] = word.upper_ascii().char_list() else fail Mistake.bad_piece
+  Piece.from_symbol(symbol) else fail Mistake.bad_piece
+}
+
+fn parse_hoop_letter(word: Str) -> HoopLetter {
+  HoopLetter.of(parse_letter(word)) else fail Mistake.bad_hoop_letter
+}
+
+fn parse_shift(word: Str) -> Shift {
+  Shift.of(word.to_int() else fail Mistake.bad_shift) else fail Mistake.bad_shift
+}
+
+fn parse_allowance(word: Str) -> Allowance {
+  Allowance.of(word.to_int() else fail Mistake.bad_allow) else fail Mistake.bad_allow
 }
 
 // Whether the rules let the player make this change.
@@ -154,5 +187,34 @@ pub fn Change.apply(self, edit plan: Plan) {
     :declare(named) => plan.declare(named.day, named.letter, named.heading)
     :retract(named) => plan.retract(named.day, named.letter, named.heading)
     :clear => plan = Plan(plan.yard)
+  }
+}
+
+pub spec fn Edit.is_allowed(self, plan: Plan) -> Bool {
+  match self {
+    :put(square, _) =>
+      plan.yard.tile(square) is not :thrower | :catcher and not plan.deflectors.has(square)
+    :allow(count) => plan.deflectors.size <= count
+  }
+}
+
+pub spec fn Edit.leads(self, before: Plan, after: Plan) -> Bool {
+  match self {
+    :put(square, piece) =>
+      has_only_put(before.yard, after.yard, square, piece) and follows_hoops(before, after)
+    :allow(count) => allows_only(before, after, count)
+  }
+}
+
+pub fn Edit.apply(self, edit plan: Plan) {
+  claim succeeds == @is_allowed(old plan)
+  claim if succeeds { @leads(old plan, plan) }
+
+  // An edit that's refused changes nothing.
+  claim if fails { identical(plan, old plan) }
+
+  match self {
+    :put(square, piece) => plan.put(square, piece)
+    :allow(count) => plan.allow(count)
   }
 }

@@ -13,6 +13,13 @@ test "every arrival can be typed" (day: Day, heading: Heading) {
   expect parse("retract {day} y {heading.name[..1]}") == :change(:retract(declaration))
 }
 
+test "every edit can be typed" (square: Square, piece: Piece, count: Allowance) {
+  days = if piece is :hoop(_, shift) { " {shift}" } else { "" }
+  line = "put {square.name()} {piece.on(square).symbol()}{days}"
+  expect parse(each(line, line.lower_ascii())) == :alter(:put(square, piece))
+  expect parse("allow {count}") == :alter(:allow(count))
+}
+
 test "case and spacing don't matter" { expect parse(" THROW\t12  E ") == parse("throw 12 east") }
 
 test "each mistake is named" {
@@ -29,6 +36,15 @@ test "each mistake is named" {
   expect parse("declare {each("0", "29", "-1", "99999999999999999999")} X e") fails :bad_day
   expect parse("declare 7 XY e") fails :bad_hoop
   expect parse(each("yard", "yard one")) fails :bad_yard
+}
+
+test "each mistake in an edit is named" {
+  for line in ["put", "put c4", "put c4 X -7 days"] { expect parse(line) fails :bad_put }
+  expect parse("put h1 #") fails :bad_square
+  for word in ["X", "@", "##", "é"] { expect parse("put c4 {word}") fails :bad_piece }
+  for word in ["V", "T", "#", "["] { expect parse("put c4 {word} 2") fails :bad_hoop_letter }
+  for word in ["0", "29", "-29", "back"] { expect parse("put c4 X {word}") fails :bad_shift }
+  for rest in ["", "-1", "10", "two", "1 2"] { expect parse("allow {rest}") fails :bad_allow }
 }
 
 test "no line makes the parser panic" (line: Text) {

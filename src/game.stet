@@ -1,7 +1,7 @@
 // A sitting: the player's plan for each yard, and the reply to each command.
 import unicode/wrapping
 import ./calendar
-import ./command { Change, Command }
+import ./command { Change, Command, Edit }
 import ./drawing
 import ./history
 import ./pages
@@ -68,6 +68,8 @@ spec fn draft_obeys(order: Command, before: Game, after: Game) -> Bool {
     (:build, _) => after.place is :draft and identical(after.plan(), was)
     (:change(change), :draft) if change.is_allowed(was) =>
       after.place is :draft and change.leads(was, after.plan())
+    (:alter(change), :draft) if change.is_allowed(was) =>
+      after.place is :draft and change.leads(was, after.plan())
     else => identical(after.draft, before.draft)
   }
 }
@@ -81,6 +83,8 @@ fn Game.obey(edit self, order: Command) -> Text {
 
   match (order, @place) {
     (:change(change), _) => @change(change)
+    (:alter(change), :draft) => @alter(change)
+    (:alter(_), :yard(_)) => "That only works in the draft. Type build or draft."
     (:play, _) => @play()
     (:look, _) => @look()
     (:hint, :yard(at)) => @hint(at)
@@ -113,6 +117,13 @@ fn Game.change(edit self, change: Change) -> Text {
   change.apply(edit plan) catch refusal { return describe_refusal(refusal) }
 
   if change is :throw(_) | :declare(_) | :retract(_) { summary(plan) } else { overview(plan) }
+}
+
+fn Game.alter(edit self, change: Edit) -> Text {
+  edit plan = @plan()
+  change.apply(edit plan) catch refusal { return describe_refusal(refusal) }
+
+  overview(plan)
 }
 
 table describe_refusal(refusal: Refusal) -> Str {

@@ -1,6 +1,8 @@
+import random
 import ./grid
 import ./model { Outcome, World }
 import ./narrator
+import ./sketch
 
 // Returns the reply to the last line.
 fn Game.after(edit self, lines: [Str]) -> Text {
@@ -104,6 +106,23 @@ test "the draft has no hint, solution or next yard" {
   expect game.respond("look") == draft
 }
 
+test "only the draft can be edited" {
+  var game = Game()
+  yard = game.respond("look")
+  _ = game.after(["build", "put a1 #", "allow 3", "yard 1"])
+  expect game.respond(each("put c4 #", "allow 2"))
+    == "That only works in the draft. Type build or draft."
+  expect game.respond("look") == yard
+}
+
+test "a refused edit is explained" {
+  var game = Game()
+  _ = game.after(["yard 3", `place f1 \`, "build"])
+  expect game.respond(each("put f1 #", "put c1 ~", "put d5 T"))
+    == "That square holds you, the catcher or one of your deflectors."
+  expect game.respond("allow 0") == "Remove some of your deflectors first."
+}
+
 // A generated letter would seldom be a hoop's, so those come from a short list.
 type Step = order(Command) | declare(calendar.Day, Bool, grid.Heading) | throw_and_play(plan.Throw)
 
@@ -147,7 +166,11 @@ data Page {
 fn page_for(world: World) -> Page {
   var game = Game { attempts: [Attempt { plan: Plan(world.yard()) }] }
   for line in narrator.commands(world) { _ = game.respond(line) }
-  reply = game.respond("play")
+  game.play_page()
+}
+
+fn Game.play_page(edit self) -> Page {
+  reply = @respond("play")
   (film, some(rest)) = reply.cut_text("{drawing.film_key}\n\n") else panic("no film")
   (diary, ledger, conclusion) = match rest.split_text("\n\n").list() {
     [diary, conclusion] => (diary, "", conclusion)
@@ -164,7 +187,7 @@ fn page_for(world: World) -> Page {
     diary: diary.lines().map(line => Text(line)),
     ledger: ledger.lines().map(line => Text(line)),
     conclusion: conclusion.replace("\n", " "),
-    is_won: game.respond("yards").contains("(won)"),
+    is_won: @respond("yards").contains("(won)"),
   }
 }
 
@@ -255,4 +278,30 @@ test "the diary and the pictures show all that each of the model's balls does, a
     expect stories.sorted() == narrator.all_stories(world, outcome).sorted()
     expect frames_in(page.film) == narrator.frames(world, outcome)
   })
+}
+
+test "after any edits, the draft looks and plays as the model's does" {
+  var rng = random.new(1)
+  for _ in 0..100 {
+    var game = Game(), model_draft = sketch.first()
+    var shown = game.after(sketch.opening)
+    for _ in 0..60 {
+      stroke = model_draft.scribble(edit rng)
+
+      // A refusal is one line, and changes nothing.
+      expect game.respond(stroke.line).has('\n') == stroke.is_accepted
+      if not stroke.is_accepted { expect game.respond("look") == shown }
+
+      shown = game.respond("look")
+      world = model_draft.world
+      for sight in model_draft.sights() { expect shown.contains(sight) }
+      expect shown.count("a hoop") == world.shifts.size
+
+      page = game.play_page()
+      outcome = world.run()
+      expect page.ledger == narrator.ledger(world, outcome)
+      expect page.conclusion.starts_with(narrator.conclusion(world, outcome))
+      expect frames_in(page.film) == narrator.frames(world, outcome)
+    }
+  }
 }

@@ -63,7 +63,7 @@ fn World.roll(self, day: Int, roller: Roller, rollers: [Roller]) -> Sighting {
   if symbol == '#' { step = (-step.0, -step.1) }
 
   event: Event = match symbol {
-    'X' | 'Y' | 'Z' => :departs
+    'W' | 'X' | 'Y' | 'Z' => :departs
     'C' if day == 9 => :caught
     '~' => :sinks
     'T' => :hits_thrower
@@ -80,7 +80,7 @@ pub fn World.ticket_for(self, departure: Sighting) -> Ticket {
   Ticket { day: departure.day + @shifts[hoop], hoop, dx: roller.dx, dy: roller.dy }
 }
 
-fn World.run(self) -> Outcome {
+pub fn World.run(self) -> Outcome {
   var outcome = Outcome { sightings: [], sent: [] }
   var rollers = List<Roller>(), tickets = @declared + [@throw]
   for day in 1..=28 {
@@ -113,7 +113,7 @@ pub fn Outcome.has_catch(self) -> Bool { @sightings.any(sighting => sighting.eve
 pub fn World.tickets_in_order(self, outcome: Outcome) -> List<Ticket> {
   var tickets = List<Ticket>()
   for day in -27..=28 {
-    for hoop in ['X', 'Y', 'Z'] {
+    for hoop in ['W', 'X', 'Y', 'Z'] {
       for (dx, dy) in steps {
         ticket = Ticket { day, hoop, dx, dy }
         if @declared.has(ticket) or outcome.sent.has(ticket) { tickets.push(ticket) }

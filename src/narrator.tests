@@ -12,13 +12,13 @@ fn turns(dx: Int, dy: Int) -> Int { model.steps.find((dx, dy)) else panic("not a
 
 fn direction(dx: Int, dy: Int) -> Str { ["north", "east", "south", "west"][turns(dx, dy)] }
 
-fn square_name(x: Int, y: Int) -> Text { "{"abcdefg"[x..x + 1]}{y + 1}" }
+pub fn square_name(x: Int, y: Int) -> Text { "{"abcdefg"[x..x + 1]}{y + 1}" }
 
 fn way(ticket: Ticket) -> Text {
   "hoop {ticket.hoop} heading {direction(ticket.dx, ticket.dy)}"
 }
 
-fn declaration(ticket: Ticket) -> Text {
+pub fn declaration(ticket: Ticket) -> Text {
   "declare {ticket.day} {ticket.hoop} {direction(ticket.dx, ticket.dy)}"
 }
 

@@ -23,6 +23,11 @@ pub const help = `
 
   build              copy this yard and your plan into a new draft
   draft              go back to the draft, which has no hint, solution or next
+  put c4 #           in the draft, set a square to . ~ # / or \
+  put c4 T           move the thrower there, or with C the catcher
+  put d3 X -7        set hoop W, X, Y or Z to send 1 to 28 days back, or forward
+                     if you leave out the minus
+  allow 2            give the player 0 to 9 deflectors
 
   North is up. You can shorten a direction to n, e, s or w.
   `
