@@ -1,4 +1,5 @@
 // Reads the lines that the player types.
+import unicode
 import ./calendar { Day, ThrowDay }
 import ./grid { Heading, Slant, Square }
 import ./plan { Plan, Throw, allows_only, changes_only_arrival, changes_only_square, follows_hoops }
@@ -18,6 +19,9 @@ pub type Change =
 // A change to the yard itself, which only the draft takes.
 pub type Edit = put(Square, Piece) | allow(Allowance)
 
+pub type Title = Text
+  where 1 <= it.char_count() <= 40 and not it.has_controls() and it == unicode.trim(it)
+
 pub type Command =
   | change(Change)
   | alter(Edit)
@@ -30,6 +34,7 @@ pub type Command =
   | next
   | build
   | draft
+  | keep(Title)
   | rules
   | help
   | quit
@@ -53,6 +58,7 @@ pub table Mistake | message: Str {
   bad_hoop_letter | "The hoops are W, X, Y and Z."
   bad_shift       | "A hoop sends 1 to 28 days either way, as in -7 for back or 2 for forward."
   bad_allow       | "Give a number of deflectors from 0 to 9, as in: allow 2"
+  bad_title       | "Give a title of 1 to 40 characters, with no control characters."
 }
 
 pub fn parse(line: Str) -> Command {
@@ -86,6 +92,7 @@ pub fn parse(line: Str) -> Command {
     ["next"] => :next
     ["build"] => :build
     ["draft"] => :draft
+    ["keep", ..] => :keep(parse_title(line.trim()["keep".size..]))
     ["rules"] => :rules
     ["help"] => :help
     ["quit"] => :quit
@@ -136,6 +143,10 @@ fn parse_shift(word: Str) -> Shift {
 
 fn parse_allowance(word: Str) -> Allowance {
   Allowance.of(word.to_int() else fail Mistake.bad_allow) else fail Mistake.bad_allow
+}
+
+fn parse_title(rest_of_line: Str) -> Title {
+  Title.of(Text(unicode.trim(rest_of_line))) else fail Mistake.bad_title
 }
 
 // Whether the rules let the player make this change.

@@ -47,6 +47,19 @@ test "each mistake in an edit is named" {
   for rest in ["", "-1", "10", "two", "1 2"] { expect parse("allow {rest}") fails :bad_allow }
 }
 
+test "a title is the rest of the line, trimmed, in its own case" {
+  expect parse(" KEEP\t  Round  the Corner \u{a0}") == :keep("Round  the Corner")
+  expect parse("keep keep") == :keep("keep")
+}
+
+test "a title has 1 to 40 characters, and no control characters" {
+  for title in ["é".repeat(1), "é".repeat(40)] { expect parse("keep {title}") == :keep(title) }
+  expect parse("keep {"x".repeat(41)}") fails :bad_title
+  for title in ["", "\u{a0}", "a\tb", "a\rb", "\u{1b}[1m", "a\u{7f}", "a\u{9b}"] {
+    expect parse("keep {title}") fails :bad_title
+  }
+}
+
 test "no line makes the parser panic" (line: Text) {
   _ = parse(line) catch _ {}
 }

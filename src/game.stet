@@ -1,23 +1,26 @@
 // A sitting: the player's plan for each yard, and the reply to each command.
 import unicode/wrapping
 import ./calendar
-import ./command { Change, Command, Edit }
+import ./command { Change, Command, Edit, Title }
 import ./drawing
 import ./history
 import ./pages
 import ./plan { Plan, Refusal }
-import ./puzzles { Puzzle }
+import ./puzzles { Winnable }
 import ./referee
 import ./report
 
 const screen_width = 78.0
 
-type Attempt { plan: Plan, hints_given: Size = 0, is_won: Bool = false }
+type Attempt { puzzle: Winnable, plan: Plan, hints_given: Size = 0, is_won: Bool = false }
+
+fn Attempt.new(puzzle: Winnable) -> Attempt { Attempt { puzzle, plan: Plan(puzzle.yard) } }
 
 // Where the player is. Yards are counted from 0 here.
 type Place = yard(Size) | draft
 
 pub type Game {
+  // The game's ten, and then the player's own.
   attempts: List<Attempt>,
   draft: Plan? = none,
   place: Place = :yard(0),
@@ -25,8 +28,16 @@ pub type Game {
 }
   claim if @place is :yard(at) { at < @attempts.size } else { @draft is not none }
 
+  // No two own yards have the same title.
+  claim every j in puzzles.all.size..@attempts.size {
+    every i in puzzles.all.size..j { @attempts[i].puzzle.title != @attempts[j].puzzle.title }
+  }
+
+  // The plan is for the very yard that the solution wins.
+  claim every attempt in @attempts { identical(attempt.plan.yard, attempt.puzzle.yard) }
+
 pub fn Game.new() -> Game {
-  Game { attempts: puzzles.all.map(puzzle => Attempt { plan: Plan(puzzle.yard) }) }
+  Game { attempts: puzzles.all.map(puzzle => Attempt(puzzle)) }
 }
 
 pub fn Game.opening(self) -> Text { "{pages.welcome}\n\n{@look()}" }
@@ -43,7 +54,12 @@ pub fn Game.respond(edit self, line: Str) -> Text {
 }
 
 spec fn is_obeyed(order: Command, before: Game, after: Game) -> Bool {
-  yards_obey(order, before, after) and draft_obeys(order, before, after)
+  draft_obeys(order, before, after)
+    and if order is :keep(title) and before.place is :draft and wins(before.plan()) {
+      is_kept(title, before, after)
+    } else {
+      yards_obey(order, before, after)
+    }
 }
 
 // Only a change that's allowed alters a plan, and only a winning `play` marks a yard as won.
@@ -53,6 +69,7 @@ spec fn yards_obey(order: Command, before: Game, after: Game) -> Bool {
     now = after.attempts[at]
     is_here = before.place is :yard(current) and current == at
     now.is_won == (was.is_won or (is_here and order is :play and wins(was.plan)))
+      and identical(now.puzzle, was.puzzle)
       and if is_here and order is :change(change) and change.is_allowed(was.plan) {
         change.leads(was.plan, now.plan)
       } else {
@@ -74,6 +91,28 @@ spec fn draft_obeys(order: Command, before: Game, after: Game) -> Bool {
   }
 }
 
+// The draft's yard takes the place of the own yard with this title, or else comes last. It's unwon,
+// and its plan is empty. Every other yard is as it was, and the player stays in the draft.
+spec fn is_kept(title: Str, before: Game, after: Game) -> Bool {
+  is_new = every at in puzzles.all.size..before.attempts.size {
+    before.attempts[at].puzzle.title != title
+  }
+
+  after.place is :draft
+    and after.attempts.size == before.attempts.size + Int(is_new)
+    and every at, now in after.attempts {
+      if at >= before.attempts.size
+          or (at >= puzzles.all.size and before.attempts[at].puzzle.title == title) {
+        now.puzzle.title == title
+          and identical(now.puzzle.yard, before.plan().yard)
+          and identical(now.plan, Plan(before.plan().yard))
+          and not now.is_won
+      } else {
+        identical(now, before.attempts[at])
+      }
+    }
+}
+
 fn wins(plan: Plan) -> Bool {
   plan.throw is not none and referee.judge(plan, history.play_out(plan)) is :won
 }
@@ -84,7 +123,8 @@ fn Game.obey(edit self, order: Command) -> Text {
   match (order, @place) {
     (:change(change), _) => @change(change)
     (:alter(change), :draft) => @alter(change)
-    (:alter(_), :yard(_)) => "That only works in the draft. Type build or draft."
+    (:keep(title), :draft) => @keep(title)
+    (:alter(_) | :keep(_), :yard(_)) => "That only works in the draft. Type build or draft."
     (:play, _) => @play()
     (:look, _) => @look()
     (:hint, :yard(at)) => @hint(at)
@@ -124,6 +164,20 @@ fn Game.alter(edit self, change: Edit) -> Text {
   change.apply(edit plan) catch refusal { return describe_refusal(refusal) }
 
   overview(plan)
+}
+
+fn Game.keep(edit self, title: Title) -> Text {
+  puzzle = puzzles.from_plan(title, @plan()) else return "Only a draft whose plan wins can be kept."
+
+  own = @attempts[puzzles.all.size..]
+  at = puzzles.all.size + (own.find_where(attempt => attempt.puzzle.title == title) else own.size)
+  if at < @attempts.size {
+    @attempts[at] = Attempt(puzzle)
+  } else {
+    @attempts.push(Attempt(puzzle))
+  }
+
+  "Kept as yard {at + 1}: {title}"
 }
 
 table describe_refusal(refusal: Refusal) -> Str {
@@ -173,14 +227,15 @@ fn Game.way_onward(self) -> Text {
 
 fn Game.look(self) -> Text {
   :yard(at) = @place else return "Draft\n\n{overview(@plan())}"
-  puzzle = puzzles.all[at]
+  puzzle = @attempts[at].puzzle
   heading = "Yard {at + 1} of {@attempts.size}: {puzzle.title}"
-  "{heading}\n{wrap(puzzle.story)}\n\n{overview(@plan())}"
+  story = if puzzle.story.is_empty() { "" } else { "{wrap(puzzle.story)}\n" }
+  "{heading}\n{story}\n{overview(@plan())}"
 }
 
 // Gives the hints in order, and then the last one again.
 fn Game.hint(edit self, at: Size) -> Text {
-  hints = puzzles.all[at].hints
+  hints = @attempts[at].puzzle.hints
   edit given = @attempts[at].hints_given
   if given < hints.size { given += 1 }
   wrap("Hint {given} of {hints.size}: {hints[given - 1]}")
@@ -188,7 +243,7 @@ fn Game.hint(edit self, at: Size) -> Text {
 
 // The lines to type, whatever the player's plan is now.
 fn Game.solution(self, at: Size) -> Text {
-  lines: List<Text> = ["clear"] + puzzles.all[at].solution + ["play"]
+  lines: List<Text> = ["clear"] + @attempts[at].puzzle.solution + ["play"]
   lines.map(line => "  {line}").join("\n")
 }
 
@@ -197,7 +252,7 @@ fn Game.list_yards(self) -> Text {
   for index, attempt in @attempts {
     marker = if @place == :yard(index) { ">" } else { " " }
     status = if attempt.is_won { " (won)" } else { "" }
-    lines.push("{marker}{"{index + 1}".pad_start(3)}  {puzzles.all[index].title}{status}")
+    lines.push("{marker}{"{index + 1}".pad_start(3)}  {attempt.puzzle.title}{status}")
   }
 
   lines.join("\n")

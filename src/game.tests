@@ -123,6 +123,75 @@ test "a refused edit is explained" {
   expect game.respond("allow 0") == "Remove some of your deflectors first."
 }
 
+fn Game.build_a_win(edit self) { _ = @after(sketch.opening) }
+
+test "only a draft whose plan wins is kept" {
+  var game = Game()
+  game.build_a_win()
+  _ = game.respond(each("clear", "put e3 ~", "retract 7 X e", "declare 1 X n"))
+  expect game.respond("keep Wet") == "Only a draft whose plan wins can be kept."
+
+  _ = game.after(["yard 1", "throw 12 e", "declare 7 X e"])
+  expect game.respond("keep Wet") == "That only works in the draft. Type build or draft."
+  expect game.respond("yard 11") == "The yards run from 1 to 10."
+}
+
+test "a kept yard has an empty plan, one hint, and the draft's plan in order as its solution" {
+  var game = Game()
+  _ = game.after(["yard 10", "build", "allow 3", "declare 11 X n", "declare 7 X s", "place f4 /"])
+  _ = game.after(["declare 9 X w", "throw 13 s", `place e2 \`, "place a4 /", "play"])
+  expect game.respond("keep Crowd") == "Kept as yard 11: Crowd"
+  expect game.respond("look").starts_with("Draft\n")
+
+  empty = game.respond("clear")
+  _ = game.respond("put a3 #")
+  expect game.respond("yard 11") == "Yard 11 of 11: Crowd\n\n{empty}"
+  expect game.respond("yards").ends_with("  10  Three's a crowd\n> 11  Crowd")
+  expect game.after(["hint", "hint"]) == "Hint 1 of 1: Throw south on Sat 13."
+  expect game.respond("solution").lines().map(line => line.trim()) == [
+    "clear",
+    "place a4 /",
+    `place e2 \`,
+    "place f4 /",
+    "throw 13 south",
+    "declare 7 X south",
+    "declare 9 X west",
+    "declare 11 X north",
+    "play",
+  ]
+}
+
+test "keeping under exactly an own yard's title starts that yard afresh" {
+  var game = Game()
+  game.build_a_win()
+  _ = game.after(["keep Hop", "keep Skip", "yard 11"])
+  expect game.follow_solution().contains("YOU WIN!")
+  expect game.after(["draft", "put a1 #", "keep Hop"]) == "Kept as yard 11: Hop"
+  expect game.respond("keep hop") == "Kept as yard 13: hop"
+  expect game.respond("yards").ends_with("  11  Hop\n  12  Skip\n  13  hop")
+  expect game.respond("yard 11") == "Yard 11 of 13: Hop\n\n{game.after(["draft", "clear"])}"
+}
+
+test "the title of one of the game's ten replaces nothing" {
+  var game = Game()
+  game.build_a_win()
+  expect game.after(["put a1 #", "keep Last Tuesday"]) == "Kept as yard 11: Last Tuesday"
+  expect game.after(["put a2 #", "keep Last Tuesday"]) == "Kept as yard 11: Last Tuesday"
+  expect not game.respond("yard 1").has('#')
+}
+
+test "an own yard counts toward winning every yard" {
+  var game = Game()
+  game.build_a_win()
+  _ = game.after(["keep Mine", "yard 1"])
+  for _ in 1..=10 {
+    expect game.follow_solution().ends_with("Type next for the next yard.")
+    _ = game.respond("next")
+  }
+
+  expect game.follow_solution().ends_with("you were never late at all.")
+}
+
 // A generated letter would seldom be a hoop's, so those come from a short list.
 type Step = order(Command) | declare(calendar.Day, Bool, grid.Heading) | throw_and_play(plan.Throw)
 
@@ -164,7 +233,8 @@ data Page {
 
 // Types a world's plan into a game that has only that yard, and plays it.
 fn page_for(world: World) -> Page {
-  var game = Game { attempts: [Attempt { plan: Plan(world.yard()) }] }
+  // A world may have no solution, so it borrows a puzzle. `play` reads only the plan.
+  var game = Game { attempts: [Attempt { puzzle: puzzles.all[0], plan: Plan(world.yard()) }] }
   for line in narrator.commands(world) { _ = game.respond(line) }
   game.play_page()
 }
@@ -304,4 +374,31 @@ test "after any edits, the draft looks and plays as the model's does" {
       expect frames_in(page.film) == narrator.frames(world, outcome)
     }
   }
+}
+
+test "a draft is kept exactly when the model's wins, and then its solution wins too" {
+  var rng = random.new(2), kept = 0, refused = 0
+  for _ in 0..100 {
+    var game = Game(), model_draft = sketch.first()
+    game.build_a_win()
+    for _ in 0..20 {
+      _ = game.respond(model_draft.scribble(edit rng).line)
+      world = model_draft.world
+      is_kept = game.respond("keep Mine") == "Kept as yard 11: Mine"
+      expect is_kept == (world.ruling(world.run()) is :won)
+      if not is_kept {
+        refused += 1
+        continue
+      }
+
+      kept += 1
+      played = game.play_page()
+      _ = game.respond("yard 11")
+      expect game.follow_solution().contains("YOU WIN!")
+      expect game.play_page().film == played.film
+      _ = game.respond("draft")
+    }
+  }
+
+  expect kept >= 100 and refused >= 100
 }

@@ -28,6 +28,8 @@ pub const help = `
   put d3 X -7        set hoop W, X, Y or Z to send 1 to 28 days back, or forward
                      if you leave out the minus
   allow 2            give the player 0 to 9 deflectors
+  keep My title      make the draft a yard, if its plan wins; a title has up to
+                     40 characters, and using it again replaces that yard
 
   North is up. You can shorten a direction to n, e, s or w.
   `

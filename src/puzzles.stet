@@ -1,5 +1,6 @@
-// The yards that come with the game, from easiest to hardest.
-import ./command
+// The yards that can be played: those that come with the game, and those that players keep.
+import ./calendar
+import ./command { Title }
 import ./history
 import ./plan { Plan }
 import ./referee
@@ -24,10 +25,36 @@ fn Puzzle.is_won_by_solution(self) -> Bool {
   referee.judge(plan, history.play_out(plan)) is :won
 }
 
+// A sitting holds only these, so a yard whose solution loses can't be played.
+pub type Winnable = Puzzle where it.is_won_by_solution()
+
+// Makes a player's own yard, whose solution is the plan. Returns none if the plan doesn't win.
+pub fn from_plan(title: Title, plan: Plan) -> Winnable? {
+  claim (result is not none)
+    == (plan.throw is not none and referee.judge(plan, history.play_out(plan)) is :won)
+  claim if result is some(puzzle) { puzzle.title == title and identical(puzzle.yard, plan.yard) }
+
+  throw = try plan.throw
+  if referee.judge(plan, history.play_out(plan)) is not :won { return none }
+
+  places = plan.deflectors.map((square, slant) => "place {square.name()} {slant.symbol}").sorted()
+  declarations = plan.arrivals
+    .sorted_by(arrival => arrival.order())
+    .map(arrival => "declare {arrival.day} {arrival.hoop.letter} {arrival.heading.name}")
+  Puzzle {
+    title,
+    story: "",
+    yard: plan.yard,
+    hints: ["Throw {throw.heading.name} on {calendar.name(throw.day)}."],
+    solution: places + ["throw {throw.day} {throw.heading.name}"] + declarations,
+  }
+}
+
 const solutions_win: Bool = all.all(puzzle => puzzle.is_won_by_solution())
 
 pub proof fn every_yard_can_be_won() { claim solutions_win }
 
+// The yards that come with the game, from easiest to hardest.
 pub const all: List<Puzzle> = [
   Puzzle {
     title: "Last Tuesday",
