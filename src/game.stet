@@ -5,7 +5,7 @@ import ./command { Change, Command, Edit, Title }
 import ./drawing
 import ./history
 import ./pages
-import ./plan { Plan, Refusal }
+import ./plan { Plan }
 import ./puzzles { Winnable }
 import ./referee
 import ./report
@@ -154,14 +154,14 @@ fn Game.plan(self) -> edit Plan {
 
 fn Game.change(edit self, change: Change) -> Text {
   edit plan = @plan()
-  change.apply(edit plan) catch refusal { return describe_refusal(refusal) }
+  change.apply(edit plan) catch refusal { return refusal.message }
 
   if change is :throw(_) | :declare(_) | :retract(_) { summary(plan) } else { overview(plan) }
 }
 
 fn Game.alter(edit self, change: Edit) -> Text {
   edit plan = @plan()
-  change.apply(edit plan) catch refusal { return describe_refusal(refusal) }
+  change.apply(edit plan) catch refusal { return refusal.message }
 
   overview(plan)
 }
@@ -178,18 +178,6 @@ fn Game.keep(edit self, title: Title) -> Text {
   }
 
   "Kept as yard {at + 1}: {title}"
-}
-
-table describe_refusal(refusal: Refusal) -> Str {
-  :not_grass          => "A deflector can only stand on empty grass."
-  :no_deflector_left  => "You have no deflector to place."
-  :no_deflector_there => "None of your deflectors is there."
-  :no_such_hoop       => "This yard has no such hoop."
-  :hoop_sends_forward => "That hoop sends balls forward, and they come out by themselves."
-  :already_declared   => "You've already declared that arrival."
-  :not_declared       => "You haven't declared that arrival."
-  :square_in_use      => "That square holds you, the catcher or one of your deflectors."
-  :too_many_placed    => "Remove some of your deflectors first."
 }
 
 fn Game.play(edit self) -> Text {

@@ -12,16 +12,17 @@ pub data Arrival { day: Int, hoop: Hoop, heading: Heading }
 // Arrivals are ordered by day, then by hoop, and then clockwise from north.
 pub fn Arrival.order(self) -> (Int, Char, Int) { (@day, @hoop.letter, Int(@heading)) }
 
-pub type Refusal =
-  | not_grass
-  | no_deflector_left
-  | no_deflector_there
-  | no_such_hoop
-  | hoop_sends_forward
-  | already_declared
-  | not_declared
-  | square_in_use
-  | too_many_placed
+pub table Refusal    | message: Str {
+  not_grass          | "A deflector can only stand on empty grass."
+  no_deflector_left  | "You have no deflector to place."
+  no_deflector_there | "None of your deflectors is there."
+  no_such_hoop       | "This yard has no such hoop."
+  hoop_sends_forward | "That hoop sends balls forward, and they come out by themselves."
+  already_declared   | "You've already declared that arrival."
+  not_declared       | "You haven't declared that arrival."
+  square_in_use      | "That square holds you, the catcher or one of your deflectors."
+  too_many_placed    | "Remove some of your deflectors first."
+}
 
 pub type Plan {
   pub readonly yard: Yard,
