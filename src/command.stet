@@ -133,19 +133,19 @@ fn parse_piece(word: Str) -> Piece {
   Piece.from_symbol(symbol) else fail Mistake.bad_piece
 }
 
-fn parse_hoop_letter(word: Str) -> HoopLetter {
+pub fn parse_hoop_letter(word: Str) -> HoopLetter {
   HoopLetter.of(parse_letter(word)) else fail Mistake.bad_hoop_letter
 }
 
-fn parse_shift(word: Str) -> Shift {
+pub fn parse_shift(word: Str) -> Shift {
   Shift.of(word.to_int() else fail Mistake.bad_shift) else fail Mistake.bad_shift
 }
 
-fn parse_allowance(word: Str) -> Allowance {
+pub fn parse_allowance(word: Str) -> Allowance {
   Allowance.of(word.to_int() else fail Mistake.bad_allow) else fail Mistake.bad_allow
 }
 
-fn parse_title(rest_of_line: Str) -> Title {
+pub fn parse_title(rest_of_line: Str) -> Title {
   Title.of(Text(unicode.trim(rest_of_line))) else fail Mistake.bad_title
 }
 

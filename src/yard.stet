@@ -87,7 +87,7 @@ pub type Yard {
     }
 
 // Builds a yard from rows of symbols with spaces between them, and the shift of each hoop's letter.
-// Pictures are part of the program, so a mistake in one is a bug.
+// Pictures are part of the program, or have been checked by yard_file, so a mistake is a bug.
 pub fn Yard.new(picture: [Str], shifts: [(Char, Shift)], deflector_limit: Size) -> Yard {
   require picture.size == grid.height
 
