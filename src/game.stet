@@ -1,4 +1,5 @@
 // A sitting: the player's plan for each yard, and the reply to each command.
+import io
 import unicode/wrapping
 import ./calendar
 import ./command { Change, Command, Edit, Title }
@@ -9,6 +10,8 @@ import ./plan { Plan }
 import ./puzzles { Winnable }
 import ./referee
 import ./report
+import ./shelf
+import ./yard_file
 
 const screen_width = 78.0
 
@@ -22,6 +25,8 @@ type Place = yard(Size) | draft
 pub type Game {
   // The game's ten, and then the player's own.
   attempts: List<Attempt>,
+  // Where own yards are saved. With none, they last for the sitting.
+  file: Path? = none,
   draft: Plan? = none,
   place: Place = :yard(0),
   pub readonly is_over: Bool = false,
@@ -40,6 +45,10 @@ pub fn Game.new() -> Game {
   Game { attempts: puzzles.all.map(puzzle => Attempt(puzzle)) }
 }
 
+pub fn Game.load(file: Path) -> Game {
+  Game { attempts: Game().attempts + shelf.load(file).map(puzzle => Attempt(puzzle)), file }
+}
+
 pub fn Game.opening(self) -> Text { "{pages.welcome}\n\n{@look()}" }
 
 // The reply has no newline at its end.
@@ -56,7 +65,8 @@ pub fn Game.respond(edit self, line: Str) -> Text {
 spec fn is_obeyed(order: Command, before: Game, after: Game) -> Bool {
   draft_obeys(order, before, after)
     and if order is :keep(title) and before.place is :draft and wins(before.plan()) {
-      is_kept(title, before, after)
+      // Only a file can make it fail.
+      is_kept(title, before, after) or (before.file is not none and identical(after, before))
     } else {
       yards_obey(order, before, after)
     }
@@ -168,6 +178,18 @@ fn Game.alter(edit self, change: Edit) -> Text {
 
 fn Game.keep(edit self, title: Title) -> Text {
   puzzle = puzzles.from_plan(title, @plan()) else return "Only a draft whose plan wins can be kept."
+
+  if @file is some(file) {
+    shelf.save(file, puzzle) catch e {
+      return match e {
+        io.Error(cause) => "Not kept, because the file can't be saved: {cause.reason}."
+        yard_file.Flaw(flaw) =>
+          "Not kept, because the file now has a mistake on line {flaw.line_number}."
+        shelf.NotUndone(_) =>
+          "Not kept, because the disk is failing. It may be in the file even so."
+      }
+    }
+  }
 
   own = @attempts[puzzles.all.size..]
   at = puzzles.all.size + (own.find_where(attempt => attempt.puzzle.title == title) else own.size)

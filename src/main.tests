@@ -1,5 +1,10 @@
 // These tests run the real main on a simulated machine.
-import server/scenarios { CommandResult, run_command }
+import tasks
+import server/scenarios {
+  CommandResult, power_loss, read_file, run_command, set_disk_fault, start_command, wait,
+  write_file,
+}
+import ./yard_file { both, short_hop }
 
 fn with_game(scene: fn()) { scenarios.run(main, autostart: false, scene) }
 
@@ -28,9 +33,88 @@ test "the game ends with its input, even partway through a line" with scenarios 
   })
 }
 
-test "it takes no arguments but --help" with scenarios {
+test "it takes one file at most, or --help" with scenarios {
   with_game(() => {
     expect run_command("--help").stdout.contains("usage")
-    expect run_command("3").exit_code == 2
+    expect run_command("my.yards your.yards").exit_code == 2
+  })
+}
+
+fn keeping(title: Str) -> Text { "build\nthrow 12 e\ndeclare 7 X e\nkeep {title}\n" }
+
+fn last_reply(output: Str) -> Str { output.trim_end().cut_last_text("\n\n").1 else "" }
+
+test "a bad file stops the game before it prints anything, and is left as it is" with scenarios {
+  with_game(() => {
+    text = both.replace("hoop Y 1", "hoop Y 29")
+    write_file("bad.yards", text)
+    expect run_command("bad.yards", input: keeping("Mine")) == CommandResult {
+      exit_code: 1,
+      stderr: "catch-it: bad.yards: line 18 (There and back): "
+        + "A hoop sends 1 to 28 days either way, as in -7 for back or 2 for forward.\n",
+    }
+
+    expect read_file("bad.yards") == text
+
+    write_file("folder/my.yards", "")
+    expect run_command("folder")
+      == CommandResult { exit_code: 1, stderr: "catch-it: folder: it's a folder\n" }
+  })
+}
+
+test "a keep that can't be saved is refused, and changes nothing" with scenarios {
+  with_game(() => {
+    write_file("my.yards", short_hop)
+    set_disk_fault(each(scenarios.DiskFault.full, scenarios.DiskFault.error))
+    output = run_command("my.yards", input: keeping(each("Mine", "Short hop")) + "yard 11\n").stdout
+    expect output.contains("\n\nNot kept, because the file can't be saved: ")
+    expect output.contains("Yard 11 of 11: Short hop") and output.contains("T W C . . . #")
+    expect read_file("my.yards") == short_hop
+  })
+}
+
+test "a keep is in the file once it's confirmed, beside what others have put there" with scenarios {
+  with_game(() => {
+    game = start_command("my.yards")
+    wait(1s)
+    write_file("my.yards", both)
+    game.type_text(keeping("Mine"))
+    wait(1s)
+    expect last_reply(game.stdout()) == "Kept as yard 11: Mine"
+    expect run_command("my.yards", input: "yards").stdout
+      .ends_with("  11  Short hop\n  12  There and back\n  13  Mine\n\n")
+
+    write_file("my.yards", "to do")
+    game.type_text("keep Mine\n")
+    game.close_input()
+    expect game.wait_for_exit(1m) == 0
+    expect last_reply(game.stdout()) == "Not kept, because the file now has a mistake on line 1."
+  })
+}
+
+test "sittings that keep at the same time lose none of their yards" with scenarios {
+  with_game(() => {
+    titles: List<Text> = ["Ann's", "Bob's", "Cy's"]
+    simulate(only: [], () => {
+      results = tasks.map(titles, title => run_command("my.yards", input: keeping(title)))
+      for result in results { expect last_reply(result.stdout).starts_with("Kept as yard") }
+    })
+
+    expect yard_file.read(read_file("my.yards") else "").map(each => each.title).sorted() == titles
+  })
+}
+
+test "whatever fails during a keep, the file is whole and agrees with the reply" with scenarios {
+  with_game(() => {
+    write_file("new.yards", short_hop)
+    _ = run_command("new.yards", input: keeping("Mine"))
+    write_file("my.yards", short_hop)
+    output = simulate(() => run_command("my.yards", input: keeping("Mine"))).stdout
+    if output.contains("can't be saved") { expect read_file("my.yards") == short_hop }
+
+    power_loss()
+    is_new = read_file("my.yards") == read_file("new.yards")
+    expect is_new or read_file("my.yards") == short_hop
+    if output.contains("Kept as yard 12") { expect is_new }
   })
 }

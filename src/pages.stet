@@ -32,6 +32,10 @@ pub const help = `
                      40 characters, and using it again replaces that yard
 
   North is up. You can shorten a direction to n, e, s or w.
+
+  Start the game with a file's name, and it loads your own yards from that file
+  and saves each one that you keep. It's plain text, to edit, join and send.
+  With no file, they last until you quit. Wins, plans and drafts aren't saved.
   `
 
 pub const rules = """
