@@ -118,3 +118,47 @@ test "whatever fails during a keep, the file is whole and agrees with the reply"
     if output.contains("Kept as yard 12") { expect is_new }
   })
 }
+
+// Each NAME.in is what's typed, and NAME.out is all that's printed.
+const sittings = embed "../test/sittings/"
+
+fn sitting_file(name: Str) -> Text {
+  (_, contents) = sittings.first_where(file => file.0 == name) else panic("no such sitting")
+  contents.utf8_lossy()
+}
+
+fn expect_sitting(name: Str, arguments: Str) {
+  expect run_command(arguments, input: sitting_file("{name}.in"))
+    == CommandResult { stdout: sitting_file("{name}.out") }
+}
+
+test "a yard is built and kept, and then played in the next sitting" with scenarios {
+  with_game(() => {
+    expect_sitting("build", "my.yards")
+    expect_sitting("reload", "my.yards")
+  })
+}
+
+test "edits and refusals have the owner's wording" with scenarios {
+  with_game(() => expect_sitting(each("edits", "refusals"), ""))
+}
+
+test "a loaded yard is replaced, and the others come back with it" with scenarios {
+  with_game(() => {
+    write_file("ann.yards", both)
+    expect_sitting("replace", "ann.yards")
+    expect_sitting("replaced", "ann.yards")
+  })
+}
+
+test "a bad file's message has the title of a yard that loses, or else the line" with scenarios {
+  with_game(() => {
+    wishful = both.replace("There and back", "Wishful").replace("throw 14", "throw 13")
+    wide = both.replace(". . . . . . .\n. . . . . . .\nT W", ". . . . . . . .\n. . . . . . .\nT W")
+    for (text, mention) in [(wishful, "Wishful"), (wide, "line 4")] {
+      write_file("bad.yards", text)
+      result = run_command("bad.yards", input: "yards\n")
+      expect result.exit_code == 1 and result.stdout == "" and result.stderr.contains(mention)
+    }
+  })
+}

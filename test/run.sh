@@ -46,3 +46,36 @@ echo hint >&3
 timeout 20 grep -qm 1 'Hint 1 of 2' <&4
 exec 3>&-
 wait $!
+
+# A big collection loads, and keeps all of its yards when another is added.
+awk 'BEGIN {
+  for (n = 1; n <= 20000; n++) {
+    print "title Hop " n
+    for (row = 1; row <= 4; row++) print ". . . . . . ."
+    print "T W C . . . #\nhoop W -5\nallow 0\nthrow 12 east\ndeclare 8 W east\n"
+  }
+}' > many.yards
+printf 'build\nthrow 12 e\ndeclare 7 X e\nkeep One more\n' > keeping
+"$PROGRAM" many.yards < keeping > out
+expect_count 1 'Kept as yard 20011: One more'
+echo yards | "$PROGRAM" many.yards > out
+expect_count 20000 '  Hop '
+expect_count 1 '20011  One more'
+
+# The fullest draft there is: four hoops that send back, and every arrival at each.
+{
+  printf 'build\nput c2 W -1\nput e2 Y -28\nput c4 Z -14\nthrow 12 e\n'
+  for day in $(seq 1 28); do
+    for hoop in W X Y Z; do
+      for heading in n e s w; do echo "declare $day $hoop $heading"; done
+    done
+  done
+  printf 'play\nkeep Crowd\n'
+} | "$PROGRAM" none.yards > out
+expect_count 448 ': declared, '
+expect_count 1 'Only a draft whose plan wins can be kept.'
+[ ! -e none.yards ]
+
+# A file that can't be made is only a problem for keep.
+"$PROGRAM" no/such/folder.yards < keeping > out
+expect_count 1 "Not kept, because the file can't be saved"

@@ -1,0 +1,5 @@
+yards
+yard 11
+solution
+next
+solution
