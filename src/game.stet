@@ -170,6 +170,8 @@ fn Game.change(edit self, change: Change) -> Text {
 }
 
 fn Game.alter(edit self, change: Edit) -> Text {
+  proved require @place is :draft
+
   edit plan = @plan()
   change.apply(edit plan) catch refusal { return refusal.message }
 
@@ -177,6 +179,20 @@ fn Game.alter(edit self, change: Edit) -> Text {
 }
 
 fn Game.keep(edit self, title: Title) -> Text {
+  proved require @place is :draft
+
+  // Nothing is confirmed until it's saved, and a save that fails leaves the sitting as it was.
+  claim if @file is not none and result.starts_with("Kept") { shelf.save returned _ }
+  claim if result.starts_with("Kept") {
+    is_kept(title, old self, self)
+  } else {
+    identical(self, old self)
+  }
+
+  claim before shelf.save(_, saved) {
+    saved.title == title and identical(saved.yard, (old self).plan().yard)
+  }
+
   puzzle = puzzles.from_plan(title, @plan()) else return "Only a draft whose plan wins can be kept."
 
   if @file is some(file) {

@@ -5,6 +5,9 @@ import system
 import ./game { Game }
 import ./yard_file { Flaw }
 
+// Only a keep writes anything, so starting never touches a file, however bad it is.
+claim never uses files except [files.read, game.Game.keep]
+
 // A time travel puzzle. Start it, and type help for its commands.
 data Options {
   file: cli.File?,  // load your own yards from this file, and keep them there

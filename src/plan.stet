@@ -170,10 +170,13 @@ pub fn Plan.put(edit self, square: Square, piece: Piece) {
 
 // The arrivals that can still be declared at these hoops, which are matched by their letters.
 fn moved_to(hoops: [Hoop], arrivals: [Arrival]) -> List<Arrival> {
-  arrivals.filter_map(arrival => {
-    hoop = try hoops.first_where(each => each.letter == arrival.hoop.letter and each.sends_back())
-    Arrival { ..arrival, hoop }
-  })
+  var moved = List<Arrival>()
+  for arrival in arrivals {
+    hoop = hoops.first_where(each => each.letter == arrival.hoop.letter) else continue
+    if hoop.sends_back() { moved.push_unique(Arrival { ..arrival, hoop }) }
+  }
+
+  moved
 }
 
 // The throw and the deflectors stay. So does each declaration, exactly if there's still a hoop of

@@ -6,7 +6,11 @@ import ./yard_file
 // A save failed at its very end, and then the old file couldn't be put back.
 pub data NotUndone {}
 
-pub fn load(file: Path) -> List<Winnable> { yard_file.read(contents_of(file) else []) }
+pub fn load(file: Path) -> List<Winnable> {
+  claim if succeeds { yard_file.titles_differ(result) }
+
+  yard_file.read(contents_of(file) else [])
+}
 
 fn contents_of(file: Path) -> List<u8>? {
   io.read(file) catch io.Error { reason: :missing, .. } { return none }

@@ -129,6 +129,8 @@ pub fn Yard.put(edit self, square: Square, piece: Piece) {
   if tile is :hoop(hoop) { hoops.push(hoop) }
   hoops.sort_by(hoop => hoop.letter)
   thrower = if piece is :thrower { square } else { @thrower }
+
+  // allow(slow-guard): a yard has 35 squares, and this runs once for a typed line.
   self = Yard { ..self, features, thrower, hoops }
 }
 

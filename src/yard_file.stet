@@ -44,8 +44,12 @@ fn write_yard(puzzle: Winnable) -> Text {
 
 // Fails with a Flaw unless the whole file is good.
 pub fn read(contents: [u8]) -> List<Winnable> {
+  claim if succeeds { titles_differ(result) }
+
   var reader = Reader(contents), own = Map<Text, Winnable>()
   while not reader.is_done() {
+    invariant every title, puzzle in own { puzzle.title == title }
+
     var known_title: Title? = none
     {
       title = reader.title()
@@ -62,6 +66,12 @@ pub fn read(contents: [u8]) -> List<Winnable> {
   }
 
   own.values()
+}
+
+pub spec fn titles_differ(own: [Winnable]) -> Bool {
+  every j in 0..own.size {
+    every i in 0..j { own[i].title != own[j].title }
+  }
 }
 
 data Line { number: Int, text: Text, is_utf8: Bool }
