@@ -163,6 +163,8 @@ fn Game.plan(self) -> edit Plan {
 }
 
 fn Game.change(edit self, change: Change) -> Text {
+  claim is_obeyed(:change(change), old self, self)
+
   edit plan = @plan()
   change.apply(edit plan) catch refusal { return refusal.message }
 
@@ -171,6 +173,7 @@ fn Game.change(edit self, change: Change) -> Text {
 
 fn Game.alter(edit self, change: Edit) -> Text {
   proved require @place is :draft
+  claim is_obeyed(:alter(change), old self, self)
 
   edit plan = @plan()
   change.apply(edit plan) catch refusal { return refusal.message }
@@ -180,9 +183,11 @@ fn Game.alter(edit self, change: Edit) -> Text {
 
 fn Game.keep(edit self, title: Title) -> Text {
   proved require @place is :draft
+  claim is_obeyed(:keep(title), old self, self)
 
-  // Nothing is confirmed until it's saved, and a save that fails leaves the sitting as it was.
-  claim if @file is not none and result.starts_with("Kept") { shelf.save returned _ }
+  // A draft that wins is confirmed exactly when it's saved, and a refusal changes nothing.
+  claim if @file is not none and wins((old self).plan()) { shelf.save called }
+  claim if @file is not none { result.starts_with("Kept") == (shelf.save returned _) }
   claim if result.starts_with("Kept") {
     is_kept(title, old self, self)
   } else {
@@ -219,6 +224,8 @@ fn Game.keep(edit self, title: Title) -> Text {
 }
 
 fn Game.play(edit self) -> Text {
+  claim is_obeyed(:play, old self, self)
+
   plan = @plan()
   if plan.throw is none { return "Choose a throw first, as in: throw 12 east" }
 
