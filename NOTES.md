@@ -55,9 +55,12 @@ None.
   sitting or an editor has done to the file stays, and shows at the next start, when the numbers
   may differ. If the file has gone bad meanwhile, `keep` is refused.
 - `keep` writes the whole file in the game's own spacing and order of lines. It makes no folders.
+- If the disk fails so that a save can be neither finished nor undone, `keep` is refused, and says
+  that the yard may be in the file even so. A refused `keep` doesn't change the exit code.
 - The file is UTF-8. Windows line ends, byte-order marks and extra spaces are accepted. Lines other
   than the picture and the title itself may be in either case.
 - A yard's `hoop` lines may come in any order, and so may its solution's lines. The solution has one
   `throw`, and names a square or an arrival once. It's shown in the usual order.
 - The first mistake in the file is the one that's reported. Something that's missing is reported at
-  the line that stands in its place, or else at the last line of its picture or its yard.
+  the line that stands in its place, or else at the last line of its picture or its yard. A solution
+  that loses is reported at its last line.

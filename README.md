@@ -23,6 +23,58 @@ And this wins it:
 `play` draws each day, tells what happened, says which arrivals were really sent, and gives the
 verdict: won, missed, or rejected at its earliest contradiction.
 
+## Your own yards
+`build` copies the yard that you're in, and your plan for it, into a draft, replacing any earlier
+one. `yard 3` leaves the draft, and `draft` goes back. You plan and `play` there as anywhere, but a
+win marks nothing, and there's no `hint`, `solution` or `next`. These work only in the draft:
+
+| Command | What it does |
+|-|-|
+| `put c4 #` | Sets a square to `.`, `~`, `#`, `/` or `\`. Such a deflector is the yard's own. |
+| `put c4 T`, `put c4 C` | Moves the thrower or the catcher, leaving grass. |
+| `put d3 X -7`, `put d3 X 2` | Sets or moves hoop W, X, Y or Z, to send 1 to 28 days back or forward. |
+| `allow 2` | Gives the player 0 to 9 deflectors, but never fewer than you've placed. |
+| `keep Short hop` | Makes the draft a yard, numbered from 11, if its plan wins as it stands. |
+
+`put` replaces what was there, unless that's the thrower, the catcher or a deflector of your plan.
+Declarations stay with a hoop that moves or changes its days, and go if it's replaced or now sends
+forward.
+
+A kept yard starts unwon with an empty plan, and plays and counts like any other. Your plan is its
+solution, and its one hint gives the throw. You stay in the draft, and later edits don't touch
+what's kept. A title has 1 to 40 characters, and no control characters. Keeping under exactly the
+title of one of your own yards replaces it, under its old number. The game's ten never change.
+
+### The file
+    tmp/main my.yards
+
+This loads your own yards from my.yards, in order, and saves each `keep` there before confirming it.
+A missing file is made at the first `keep`. If a `keep` can't be saved it's refused, and the file is
+as it was. (If a disk fails so that the save can be neither finished nor undone, the refusal says
+that the yard may be in the file.) With no file, your yards last for the sitting. Wins, plans and
+the draft are never saved.
+
+The file is plain text, which you can edit, join to others and send. Blank lines are ignored. Each
+yard is a title, five rows of picture with one `T` and one `C`, a line for each hoop, the number of
+deflectors, and the solution:
+
+    title There and back
+    . . . . . . .
+    . . . . . C .
+    T . Z . Y . .
+    . . . . . . .
+    . . . . . . .
+    hoop Y 1
+    hoop Z -12
+    allow 2
+    place f3 /
+    throw 14 east
+    declare 4 Z east
+
+If the file can't be read, breaks this form or the limits above, repeats a title or has a solution
+that doesn't win, the game doesn't start. It leaves the file alone, says why on standard error, with
+the line and the yard's title where there is one, and exits with 1.
+
 ## What's proved
 These hold for every yard and every plan, unless the program panics, which no test has seen it do.
 
@@ -46,17 +98,32 @@ These hold for every yard and every plan, unless the program panics, which no te
   sent, once and in order, with its true counts.
 - **The closing words** say rightly whether there was a catch, give the referee's verdict, and for
   a rejection name the contradiction's day.
-- **Each yard's solution,** read by the game's own parser, is judged a win from an empty plan.
+- **The solution of each of the ten yards,** read by the game's own parser, is judged a win from an
+  empty plan. For own yards, that's checked, as below.
 - **Changes to a plan.** A change is accepted exactly when the rules allow it. It then alters what
   it names and nothing else, and one that's refused leaves the plan as it was. A plan never has more
   deflectors than the yard gives, or one that's off the grass.
+- **Edits to the draft.** `put` and `allow` are accepted exactly when the rules allow them, and one
+  that's refused changes nothing. `put` alters its square, and leaves grass where the thrower, the
+  catcher or that hoop stood. A declaration stays exactly if its hoop is still there and sends back.
+  `allow` alters only the number of deflectors. No edit leaves a plan with too many deflectors, one
+  off the grass, or an arrival that's repeated or isn't at a hoop that sends back.
+- **Keeping.** The draft is kept exactly when its plan wins and, if there's a file, the save
+  succeeds. The yard that's kept, and handed to the save, is the draft's. It replaces the own yard
+  with that title or else comes last, unwon and with an empty plan, and no other yard changes. A
+  refusal changes nothing in the sitting. No two own yards have one title. Nothing but `keep` writes
+  to a file. What a save writes is only tested.
 - **A sitting.** A yard becomes won exactly when it's played with a throw and the verdict is a win,
-  and it stays won. Only an accepted change alters a plan, and only the current yard's. A line that
-  isn't understood changes nothing.
+  and it stays won unless `keep` replaces it. Apart from that, only an accepted change alters a
+  yard's plan, and only the current yard's. `build` copies the current yard and plan, and otherwise
+  only what's accepted in the draft alters it. A line that isn't understood changes nothing.
 
-## What's checked when a yard is made
+## What's checked when a yard is made or edited
 Its thrower and hoops stand on their own squares, and no two hoops share a letter. The proofs rely
 on this. The ten yards are made when the program is built, so a picture that breaks it won't build.
+
+Each time that a yard is kept or loaded, the lines of its solution are read by the game's parser and
+played from an empty plan. A sitting can't hold a yard unless they win.
 
 ## What's only tested
 - Turning a picture into a yard, a typed line into a command, and a day into its name.
@@ -70,4 +137,10 @@ on this. The ten yards are made when the program is built, so a picture that bre
   nowhere.
 - That typing what `solution` prints wins, whatever was tried before.
 - That the first five yards have just one answer without a knock, and the last five have none.
+- That the edits in the claims are the intended ones, and that a kept yard's solution is the draft's
+  plan. Thousands of random edits and keeps are compared with a separate model.
+- The file: that a kept yard comes back the same, on over a thousand random yards, and that each
+  kind of mistake is refused at its line, on examples.
+- Saving: a failure at each step, a kill, a power cut, and three sittings that keep at once, on a
+  simulated machine.
 - The other replies, moving between yards, and reading and printing lines, on examples.

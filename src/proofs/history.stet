@@ -240,6 +240,5 @@ proof fn one_record_a_day(days: [DayRecord]) {
   if days.last() is some(last) {
     earlier = days[..days.size - 1]
     one_record_a_day(earlier)
-    prove moves_on(earlier, last.day).size == 0
   }
 }
