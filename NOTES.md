@@ -1,7 +1,11 @@
 # Notes
 
 ## Open questions
-None.
+- Should a yard whose flipped solution loses still have a mirror image? Copies that meet turn to
+  their own right, in a mirror image too, so a solution that relies on a knock usually loses when
+  it's flipped. The ticket for `mirror` doesn't mention this, and keeping such a yard would break
+  rule 4, so for now it's refused. Allowing it would take yards in which knocks turn left, and a way
+  to say so in the file, or else a search for another solution.
 
 ## Rules that must always hold
 1. I win exactly when the catcher gets the ball in a history that agrees with itself.
@@ -14,6 +18,9 @@ None.
 6. I can't place more deflectors than the yard gives me, and a move that's refused changes nothing.
 7. A yard that I've kept comes back the same next time, unless I replace it.
 8. No edit leaves a plan that the yard wouldn't allow, and a refused one changes nothing.
+9. Mirroring a mirror image gives me back the first yard's picture, and the moves of its solution.
+10. `mirror` changes no yard but the own yard with that title, and a refused one changes nothing, in
+    the sitting or in the file.
 
 ## Other rules
 ### Playing
@@ -49,8 +56,12 @@ None.
   the title of one of the game's ten, and then names an own yard beside that one.
 - A solution's deflectors are in the order of their squares' names, so a5 comes before b1. Arrivals
   on one day are in the order of contradictions.
+- `mirror` is refused if the flipped solution doesn't win. A knock alone is no reason to refuse it.
+- A bad title is refused as such wherever you are, so that comes before `mirror`'s other refusals.
 
 ### The file
+- `mirror` saves just as `keep` does, so all that's said of `keep` here goes for it too. It flips the
+  yard as this sitting has it, whatever the file now says.
 - `keep` reads the file again, and adds or replaces just its own title there. So what another
   sitting or an editor has done to the file stays, and shows at the next start, when the numbers
   may differ. If the file has gone bad meanwhile, `keep` is refused.
