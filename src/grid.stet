@@ -78,6 +78,21 @@ pub fn Square.neighbor(self, heading: Heading) -> Square? {
   }
 }
 
+// A mirror image is flipped from left to right.
+pub fn Square.mirrored(self) -> Square { Square { ..self, column: width - 1 - @column } }
+
+pub table Heading.mirrored(self) -> Heading {
+  :north => :north
+  :east  => :west
+  :south => :south
+  :west  => :east
+}
+
+pub table Slant.mirrored(self) -> Slant {
+  :rising  => :falling
+  :falling => :rising
+}
+
 pub fn column_letter(column: Column) -> Char { Char(u8('a') + u8(column)) }
 
 // The north-west corner is "a1".
@@ -98,6 +113,11 @@ test "a name outside the yard is no square" {
 
 test "a step back undoes a step" (square: Square, heading: Heading) {
   if square.neighbor(heading) is some(next) { expect next.neighbor(heading.reversed()) == square }
+}
+
+test "steps and deflections have mirror images" (square: Square, heading: Heading, slant: Slant) {
+  expect square.mirrored().neighbor(heading.mirrored()) == square.neighbor(heading)?.mirrored()
+  expect deflect(slant.mirrored(), heading.mirrored()) == deflect(slant, heading).mirrored()
 }
 
 expect Square { column: 0, row: 0 }.neighbor(:north) is none

@@ -12,6 +12,10 @@ pub data Arrival { day: Int, hoop: Hoop, heading: Heading }
 // Arrivals are ordered by day, then by hoop, and then clockwise from north.
 pub fn Arrival.order(self) -> (Int, Char, Int) { (@day, @hoop.letter, Int(@heading)) }
 
+fn Arrival.mirrored(self) -> Arrival {
+  Arrival { ..self, hoop: @hoop.mirrored(), heading: @heading.mirrored() }
+}
+
 pub table Refusal    | message: Str {
   not_grass          | "A deflector can only stand on empty grass."
   no_deflector_left  | "You have no deflector to place."
@@ -209,4 +213,18 @@ pub spec fn allows_only(before: Plan, after: Plan, count: Int) -> Bool {
     and after.throw == before.throw
     and identical(after.deflectors, before.deflectors)
     and after.arrivals == before.arrivals
+}
+
+// The same moves, flipped from left to right along with their yard. The history needn't be a mirror
+// image, since a knock still turns a ball to its right.
+pub fn Plan.mirrored(self) -> Plan {
+  var deflectors = Map<Square, Slant>()
+  for square, slant in @deflectors { deflectors[square.mirrored()] = slant.mirrored() }
+
+  Plan {
+    yard: @yard.mirrored(),
+    deflectors,
+    throw: @throw.map(throw => Throw { ..throw, heading: throw.heading.mirrored() }),
+    arrivals: @arrivals.map(arrival => arrival.mirrored()),
+  }
 }

@@ -99,3 +99,20 @@ test "the yard never gives fewer deflectors than are placed" {
   plan.allow(1)
   expect plan.place(at("b3"), :rising) fails :no_deflector_left
 }
+
+test "a plan is flipped along with its yard, and keeps its days" {
+  var plan = empty_plan()
+  plan.place(at("a3"), :rising)
+  plan.place(at("d4"), :falling)
+  plan.aim(Throw { day: 13, heading: :east })
+  plan.declare(7, 'X', :west)
+  plan.declare(8, 'X', :north)
+
+  image = plan.mirrored()
+  expect image.yard == plan.yard.mirrored()
+  expect image.deflectors == Map.of_pairs([(at("g3"), Slant.falling), (at("d4"), Slant.rising)])
+  expect image.throw == Throw { day: 13, heading: :west }
+  expect declared(image) == ["7 X e1 -3", "8 X e1 -3"]
+  expect image.arrivals.map(arrival => arrival.heading) == [:east, :north]
+  expect image.mirrored() == plan
+}

@@ -8,6 +8,8 @@ pub data Hoop { letter: Char, square: Square, shift: Shift }
 
 pub fn Hoop.sends_back(self) -> Bool { @shift < 0 }
 
+pub fn Hoop.mirrored(self) -> Hoop { Hoop { ..self, square: @square.mirrored() } }
+
 pub type Tile = grass | pond | post | deflector(Slant) | hoop(Hoop) | thrower | catcher
 
 pub fn Tile.symbol(self) -> Char {
@@ -19,6 +21,14 @@ pub fn Tile.symbol(self) -> Char {
     :hoop(hoop) => hoop.letter
     :thrower => 'T'
     :catcher => 'C'
+  }
+}
+
+fn Tile.mirrored(self) -> Tile {
+  match self {
+    :deflector(slant) => :deflector(slant.mirrored())
+    :hoop(hoop) => :hoop(hoop.mirrored())
+    :grass | :pond | :post | :thrower | :catcher => self
   }
 }
 
@@ -149,6 +159,14 @@ pub spec fn has_only_put(before: Yard, after: Yard, square: Square, piece: Piece
 
 pub fn Yard.allow(edit self, count: Allowance) { @deflector_limit = count }
 
+pub fn Yard.mirrored(self) -> Yard {
+  var features = Map<Square, Tile>()
+  for square, tile in @features { features[square.mirrored()] = tile.mirrored() }
+
+  hoops = @hoops.map(hoop => hoop.mirrored())
+  Yard { ..self, features, thrower: @thrower.mirrored(), hoops }
+}
+
 test "a yard holds what its picture shows" (square: Square) {
   picture = ["Y......", `.T./\..`, "...~#..", "..X....", "......C"]
   yard = Yard(picture, [('X', -3), ('Y', 2)], 1)
@@ -156,4 +174,10 @@ test "a yard holds what its picture shows" (square: Square) {
   expect yard.thrower.name() == "b2"
   expect yard.hoops.map(hoop => "{hoop.letter} {hoop.square.name()} {hoop.shift}")
     == ["X c4 -3", "Y a1 2"]
+}
+
+test "a yard's mirror image is flipped from left to right" {
+  shifts: List<(Char, Shift)> = [('X', -3), ('Y', 2)]
+  yard = Yard(["Y......", `.T./\\.`, "...~#..", "..X....", "......C"], shifts, 1)
+  expect yard.mirrored() == Yard(["......Y", `.//\.T.`, "..#~...", "....X..", "C......"], shifts, 1)
 }
