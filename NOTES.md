@@ -2,10 +2,10 @@
 
 ## Open questions
 - Should a yard whose flipped solution loses still have a mirror image? Copies that meet turn to
-  their own right, in a mirror image too, so a solution that relies on a knock usually loses when
-  it's flipped. The ticket for `mirror` doesn't mention this, and keeping such a yard would break
-  rule 4, so for now it's refused. Allowing it would take yards in which knocks turn left, and a way
-  to say so in the file, or else a search for another solution.
+  their own right, in a mirror image too, so a solution that relies on a knock can lose when it's
+  flipped, as those of yards 9 and 10 do. The ticket for `mirror` doesn't mention this, and keeping
+  such a yard would break rule 4, so for now it's refused. Allowing it would take yards in which
+  knocks turn left, and a way to say so in the file, or else a search for another solution.
 
 ## Rules that must always hold
 1. I win exactly when the catcher gets the ball in a history that agrees with itself.
@@ -56,7 +56,8 @@
   the title of one of the game's ten, and then names an own yard beside that one.
 - A solution's deflectors are in the order of their squares' names, so a5 comes before b1. Arrivals
   on one day are in the order of contradictions.
-- `mirror` is refused if the flipped solution doesn't win. A knock alone is no reason to refuse it.
+- `mirror` is refused if the flipped solution doesn't win. A knock alone is no reason to refuse it,
+  so yards 6 to 8 have mirror images, though their copies take each other's paths there.
 - A bad title is refused as such wherever you are, so that comes before `mirror`'s other refusals.
 
 ### The file

@@ -15,13 +15,19 @@ pub data Puzzle {
   solution: List<Text>,
 }
 
-fn Puzzle.is_won_by_solution(self) -> Bool {
+// The plan that typing the solution makes. Returns none if one of its lines is refused.
+pub fn Puzzle.solved(self) -> Plan? {
   var plan = Plan(@yard)
   for line in @solution {
-    :change(change) = (command.parse(line) catch _ { return false }) else return false
-    change.apply(edit plan) catch _ { return false }
+    :change(change) = (command.parse(line) catch _ { return none }) else return none
+    change.apply(edit plan) catch _ { return none }
   }
 
+  plan
+}
+
+fn Puzzle.is_won_by_solution(self) -> Bool {
+  plan = @solved() else return false
   referee.judge(plan, history.play_out(plan)) is :won
 }
 
@@ -48,6 +54,13 @@ pub fn from_plan(title: Title, plan: Plan) -> Winnable? {
     hints: ["Throw {throw.heading.name} on {calendar.name(throw.day)}."],
     solution: places + ["throw {throw.day} {throw.heading.name}"] + declarations,
   }
+}
+
+// Makes an own yard by flipping the puzzle's yard and its solution. Returns none if that solution
+// then loses, as one that relies on a knock may.
+pub fn mirror_image(title: Title, puzzle: Winnable) -> Winnable? {
+  solved = puzzle.solved() else panic("a solution that wins has no line that's refused")
+  from_plan(title, solved.mirrored())
 }
 
 const solutions_win: Bool = all.all(puzzle => puzzle.is_won_by_solution())
