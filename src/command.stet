@@ -35,6 +35,7 @@ pub type Command =
   | build
   | draft
   | keep(Title)
+  | mirror(Title)
   | rules
   | help
   | quit
@@ -93,6 +94,7 @@ pub fn parse(line: Str) -> Command {
     ["build"] => :build
     ["draft"] => :draft
     ["keep", ..] => :keep(parse_title(line.trim()["keep".size..]))
+    ["mirror", ..] => :mirror(parse_title(line.trim()["mirror".size..]))
     ["rules"] => :rules
     ["help"] => :help
     ["quit"] => :quit

@@ -50,6 +50,7 @@ test "each mistake in an edit is named" {
 test "a title is the rest of the line, trimmed, in its own case" {
   expect parse(" KEEP\t  Round  the Corner \u{a0}") == :keep("Round  the Corner")
   expect parse("keep keep") == :keep("keep")
+  expect parse(" MIRROR\t  Round  the Corner \u{a0}") == :mirror("Round  the Corner")
 }
 
 test "a title has 1 to 40 characters, and no control characters" {
@@ -57,6 +58,7 @@ test "a title has 1 to 40 characters, and no control characters" {
   expect parse("keep {"x".repeat(41)}") fails :bad_title
   for title in ["", "\u{a0}", "a\tb", "a\rb", "\u{1b}[1m", "a\u{7f}", "a\u{9b}"] {
     expect parse("keep {title}") fails :bad_title
+    expect parse("mirror {title}") fails :bad_title
   }
 }
 

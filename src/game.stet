@@ -11,6 +11,7 @@ import ./puzzles { Winnable }
 import ./referee
 import ./report
 import ./shelf
+import ./yard { Yard }
 import ./yard_file
 
 const screen_width = 78.0
@@ -63,13 +64,24 @@ pub fn Game.respond(edit self, line: Str) -> Text {
 }
 
 spec fn is_obeyed(order: Command, before: Game, after: Game) -> Bool {
-  draft_obeys(order, before, after)
-    and if order is :keep(title) and before.place is :draft and wins(before.plan()) {
-      // Only a file can make it fail.
-      is_kept(title, before, after) or (before.file is not none and identical(after, before))
-    } else {
-      yards_obey(order, before, after)
-    }
+  draft_obeys(order, before, after) and match (order, before.place) {
+    (:keep(title), :draft) if wins(before.plan()) =>
+      is_kept_if_saved(title, before.plan().yard, before, after)
+    (:mirror(title), :yard(at)) if wins(before.flipped(at)) =>
+      is_kept_if_saved(title, before.flipped(at).yard, before, after)
+    else => yards_obey(order, before, after)
+  }
+}
+
+// A yard's solution in its mirror image. The player's plan has no part in it.
+spec fn Game.flipped(self, at: Size) -> Plan {
+  puzzle = @attempts[at].puzzle
+  (puzzle.solved() else Plan(puzzle.yard)).mirrored()
+}
+
+// Only a file can make it fail.
+spec fn is_kept_if_saved(title: Str, yard: Yard, before: Game, after: Game) -> Bool {
+  is_kept(title, yard, before, after) or (before.file is not none and identical(after, before))
 }
 
 // Only a change that's allowed alters a plan, and only a winning `play` marks a yard as won.
@@ -101,21 +113,22 @@ spec fn draft_obeys(order: Command, before: Game, after: Game) -> Bool {
   }
 }
 
-// The draft's yard takes the place of the own yard with this title, or else comes last. It's unwon,
-// and its plan is empty. Every other yard is as it was, and the player stays in the draft.
-spec fn is_kept(title: Str, before: Game, after: Game) -> Bool {
+// The yard takes the place of the own yard with this title, or else comes last. It's unwon, and its
+// plan is empty. Every other yard is as it was, and so are the draft and the player's place.
+spec fn is_kept(title: Str, yard: Yard, before: Game, after: Game) -> Bool {
   is_new = every at in puzzles.all.size..before.attempts.size {
     before.attempts[at].puzzle.title != title
   }
 
-  after.place is :draft
+  after.place == before.place
+    and identical(after.draft, before.draft)
     and after.attempts.size == before.attempts.size + Int(is_new)
     and every at, now in after.attempts {
       if at >= before.attempts.size
           or (at >= puzzles.all.size and before.attempts[at].puzzle.title == title) {
         now.puzzle.title == title
-          and identical(now.puzzle.yard, before.plan().yard)
-          and identical(now.plan, Plan(before.plan().yard))
+          and identical(now.puzzle.yard, yard)
+          and identical(now.plan, Plan(yard))
           and not now.is_won
       } else {
         identical(now, before.attempts[at])
@@ -140,7 +153,8 @@ fn Game.obey(edit self, order: Command) -> Text {
     (:hint, :yard(at)) => @hint(at)
     (:solution, :yard(at)) => @solution(at)
     (:next, :yard(at)) => @go_to(at + 2)
-    (:hint | :solution | :next, :draft) => "That doesn't work in the draft."
+    (:mirror(title), :yard(at)) => @mirror(title, at)
+    (:hint | :solution | :next | :mirror(_), :draft) => "That doesn't work in the draft."
     (:yards, _) => @list_yards()
     (:yard(number), _) => @go_to(number)
     (:build, _) => @build()
@@ -189,7 +203,7 @@ fn Game.keep(edit self, title: Title) -> Text {
   claim if @file is not none and wins((old self).plan()) { shelf.save called }
   claim if @file is not none { result.starts_with("Kept") == (shelf.save returned _) }
   claim if result.starts_with("Kept") {
-    is_kept(title, old self, self)
+    is_kept(title, (old self).plan().yard, old self, self)
   } else {
     identical(self, old self)
   }
@@ -199,7 +213,34 @@ fn Game.keep(edit self, title: Title) -> Text {
   }
 
   puzzle = puzzles.from_plan(title, @plan()) else return "Only a draft whose plan wins can be kept."
+  @add_own(puzzle)
+}
 
+fn Game.mirror(edit self, title: Title, at: Size) -> Text {
+  proved require @place == :yard(at)
+  claim is_obeyed(:mirror(title), old self, self)
+
+  // An image that wins is confirmed exactly when it's saved, and a refusal changes nothing.
+  claim if @file is not none and wins((old self).flipped(at)) { shelf.save called }
+  claim if @file is not none { result.starts_with("Kept") == (shelf.save returned _) }
+  claim if result.starts_with("Kept") {
+    is_kept(title, (old self).flipped(at).yard, old self, self)
+  } else {
+    identical(self, old self)
+  }
+
+  claim before shelf.save(_, saved) {
+    saved.title == title and identical(saved.yard, (old self).flipped(at).yard)
+  }
+
+  image = puzzles.mirror_image(title, @attempts[at].puzzle)
+    else return "Not kept, because knocks still turn right, so the flipped solution loses."
+  @add_own(image)
+}
+
+// Saves an own yard, and then adds it to the sitting or replaces the one with its title.
+fn Game.add_own(edit self, puzzle: Winnable) -> Text {
+  title = puzzle.title
   if @file is some(file) {
     shelf.save(file, puzzle) catch e {
       return match e {

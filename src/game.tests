@@ -192,6 +192,44 @@ test "an own yard counts toward winning every yard" {
   expect game.follow_solution().ends_with("you were never late at all.")
 }
 
+test "mirror flips the yard's solution, and leaves the player's plan, place and draft alone" {
+  var game = Game()
+  draft = game.after(["build", "put a5 #", "look"])
+  yard = game.after(["yard 2", "place g5 /", "throw 14 s", "look"])
+  expect game.respond("mirror Other side") == "Kept as yard 11: Other side"
+  expect game.respond("look") == yard.replace("of 10", "of 11")
+  expect game.respond("draft") == draft
+
+  expect game.respond("yard 11").contains("4  . . . . X . T")
+  expect game.respond("hint") == "Hint 1 of 1: Throw west on Sat 13."
+  expect game.respond("solution").lines().map(line => line.trim())
+    == ["clear", `place b4 \`, "throw 13 west", "declare 3 X west", "play"]
+}
+
+test "mirroring an own yard under its own title starts it afresh, the other way round" {
+  var game = Game()
+  first = game.after(["yard {each(1..=8)}", "mirror Hop", "mirror Skip", "yard 11"])
+  solution = game.respond("solution")
+  expect game.follow_solution().contains("YOU WIN!")
+
+  expect game.respond("mirror Hop") == "Kept as yard 11: Hop"
+  expect game.respond("yards").ends_with("> 11  Hop\n  12  Skip")
+  expect game.respond("look") != first
+  expect game.follow_solution().contains("YOU WIN!")
+
+  expect game.after(["mirror Hop", "look"]) == first
+  expect game.respond("solution") == solution
+}
+
+test "a refused mirror is explained, and replaces nothing" {
+  var game = Game()
+  mine = game.after(["mirror Mine", "yard 11"])
+  expect game.after(["yard {each(9, 10)}", "mirror Mine"])
+    == "Not kept, because knocks still turn right, so the flipped solution loses."
+  expect game.after(["yard 2", "build", "mirror Mine"]) == game.respond("hint")
+  expect game.respond("yard 11") == mine
+}
+
 // A generated letter would seldom be a hoop's, so those come from a short list.
 type Step = order(Command) | declare(calendar.Day, Bool, grid.Heading) | throw_and_play(plan.Throw)
 

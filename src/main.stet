@@ -5,8 +5,8 @@ import system
 import ./game { Game }
 import ./yard_file { Flaw }
 
-// Only a keep writes anything, so starting never touches a file, however bad it is.
-claim never uses files except [files.read, game.Game.keep]
+// Only keep and mirror write anything, so starting never touches a file, however bad it is.
+claim never uses files except [files.read, game.Game.keep, game.Game.mirror]
 
 // A time travel puzzle. Start it, and type help for its commands.
 data Options {

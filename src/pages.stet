@@ -22,7 +22,8 @@ pub const help = `
   rules, help, quit
 
   build              copy this yard and your plan into a new draft
-  draft              go back to the draft, which has no hint, solution or next
+  draft              go back to the draft, which has no hint, solution, next
+                     or mirror
   put c4 #           in the draft, set a square to . ~ # / or \
   put c4 T           move the thrower there, or with C the catcher
   put d3 X -7        set hoop W, X, Y or Z to send 1 to 28 days back, or forward
@@ -30,6 +31,8 @@ pub const help = `
   allow 2            give the player 0 to 9 deflectors
   keep My title      make the draft a yard, if its plan wins; a title has up to
                      40 characters, and using it again replaces that yard
+  mirror My title    keep this yard flipped from left to right, if its solution
+                     still wins that way round; the title is as for keep
 
   North is up. You can shorten a direction to n, e, s or w.
 
