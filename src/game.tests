@@ -440,3 +440,55 @@ test "a draft is kept exactly when the model's wins, and then its solution wins 
 
   expect kept >= 100 and refused >= 100
 }
+
+// Mirrors a world that wins, as an own yard, and then its image. Returns whether it has an image.
+fn compare_mirrors(world: World) -> Bool {
+  var game = Game()
+  first = puzzles.from_plan("First", model.plan_for(world)) else panic("the world wins")
+  _ = game.add_own(first)
+  _ = game.respond("yard 11")
+  before = copy game.attempts
+
+  flipped = world.flipped()
+  has_image = flipped.ruling(flipped.run()) is :won
+  expect (game.respond("mirror Image") == "Kept as yard 12: Image") == has_image
+  expect game.attempts.size == 11 + Int(has_image) and game.attempts[..11] == before
+  if not has_image { return false }
+
+  image = game.attempts[11].puzzle
+  expect image.yard == flipped.yard()
+  expect image.solution.sorted() == narrator.commands(flipped).sorted()
+
+  expect game.after(["yard 12", "mirror First"]) == "Kept as yard 11: First"
+  expect game.attempts[..11] == before
+  true
+}
+
+test "a random win without a knock is mirrored as the model's is, and mirrors back" {
+  var wins = 0
+  model.each_world(30_000, (world, outcome) => {
+    if world.ruling(outcome) is :won and not outcome.sightings.any(each => each.is_knocked) {
+      expect compare_mirrors(world)
+      wins += 1
+    }
+  })
+
+  expect wins >= 100
+}
+
+// Hardly any random win has a knock, so these start from the game's yards that rely on one.
+test "a win with a knock is mirrored exactly when the model's image wins" {
+  var rng = random.new(4), kept = 0, refused = 0
+  for puzzle in puzzles.all[5..] {
+    for _ in 0..50 {
+      solved = puzzle.solved() else panic("it wins")
+      var model_draft = sketch.Sketch { world: model.world_for(solved), allowance: 9 }
+      while model_draft.world.ruling(model_draft.world.run()) is :won {
+        if compare_mirrors(model_draft.world) { kept += 1 } else { refused += 1 }
+        _ = model_draft.scribble(edit rng)
+      }
+    }
+  }
+
+  expect kept >= 200 and refused >= 100
+}

@@ -136,6 +136,21 @@ pub fn World.ruling(self, outcome: Outcome) -> Ruling {
   if outcome.has_catch() { :won } else { :missed }
 }
 
+// The picture and the plan, flipped from left to right. The rules stay as they are.
+pub fn World.flipped(self) -> World {
+  World {
+    picture: @picture.map(row => row.reversed().map(symbol => match symbol {
+      '/' => '\\'
+      '\\' => '/'
+      else => symbol
+    })),
+    placed: @placed.map(((x, y)) => (6 - x, y)),
+    shifts: @shifts,
+    throw: Ticket { ..@throw, dx: -@throw.dx },
+    declared: @declared.map(ticket => Ticket { ..ticket, dx: -ticket.dx }),
+  }
+}
+
 fn random_world(edit rng: random.Rng) -> World {
   // With only one catcher, hardly any random history would win.
   var symbols = `TCCCCCCCCXYZ~###///\\\`.pad_end(35, '.').char_list()
@@ -180,7 +195,7 @@ pub fn World.yard(self) -> Yard {
   Yard(rows.map(row => row[..]), shifts, @placed.size)
 }
 
-fn plan_for(world: World) -> Plan {
+pub fn plan_for(world: World) -> Plan {
   var plan = Plan(world.yard())
   for (column, row) in world.placed {
     plan.place(
@@ -197,6 +212,20 @@ fn plan_for(world: World) -> Plan {
 fn ticket_of(arrival: Arrival) -> Ticket {
   (dx, dy) = steps[Int(arrival.heading)]
   Ticket { day: arrival.day, hoop: arrival.hoop.letter, dx, dy }
+}
+
+pub fn world_for(plan: Plan) -> World {
+  throw = plan.throw else panic("a world has a throw")
+  (dx, dy) = steps[Int(throw.heading)]
+  World {
+    picture: List.filled_by(5, row => {
+      List.filled_by(7, column => plan.tile(Square { column, row }).symbol())
+    }),
+    placed: plan.deflectors.map((square, _) => (Int(square.column), Int(square.row))),
+    shifts: Map.of(plan.yard.hoops, hoop => (hoop.letter, Int(hoop.shift))),
+    throw: Ticket { day: throw.day, hoop: 'T', dx, dy },
+    declared: plan.arrivals.map(ticket_of),
+  }
 }
 
 fn sighting_of(world: World, day: Int, move: Move) -> Sighting {
