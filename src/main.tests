@@ -42,6 +42,9 @@ test "it takes one file at most, or --help" with scenarios {
 
 fn keeping(title: Str) -> Text { "build\nthrow 12 e\ndeclare 7 X e\nkeep {title}\n" }
 
+// The two ways to make an own yard.
+fn keeping_or_mirroring(title: Str) -> Text { each(keeping(title), "mirror {title}\n") }
+
 fn last_reply(output: Str) -> Str { output.trim_end().cut_last_text("\n\n").1 else "" }
 
 test "a bad file stops the game before it prints anything, and is left as it is" with scenarios {
@@ -62,11 +65,12 @@ test "a bad file stops the game before it prints anything, and is left as it is"
   })
 }
 
-test "a keep that can't be saved is refused, and changes nothing" with scenarios {
+test "a keep or a mirror that can't be saved is refused, and changes nothing" with scenarios {
   with_game(() => {
     write_file("my.yards", short_hop)
     set_disk_fault(each(scenarios.DiskFault.full, scenarios.DiskFault.error))
-    output = run_command("my.yards", input: keeping(each("Mine", "Short hop")) + "yard 11\n").stdout
+    typed = keeping_or_mirroring(each("Mine", "Short hop"))
+    output = run_command("my.yards", input: typed + "yard 11\n").stdout
     expect output.contains("\n\nNot kept, because the file can't be saved: ")
     expect output.contains("Yard 11 of 11: Short hop") and output.contains("T W C . . . #")
     expect read_file("my.yards") == short_hop
@@ -92,11 +96,12 @@ test "a keep is in the file once it's confirmed, beside what others have put the
   })
 }
 
-test "sittings that keep at the same time lose none of their yards" with scenarios {
+test "sittings that keep and mirror at the same time lose none of their yards" with scenarios {
   with_game(() => {
-    titles: List<Text> = ["Ann's", "Bob's", "Cy's"]
+    titles: List<Text> = ["Ann's", "Bob's", "Cy's", "Di's"]
+    inputs = titles[..3].map(title => keeping(title)) + ["mirror Di's\n"]
     simulate(only: [], () => {
-      results = tasks.map(titles, title => run_command("my.yards", input: keeping(title)))
+      results = tasks.map(inputs, input => run_command("my.yards", input: input))
       for result in results { expect last_reply(result.stdout).starts_with("Kept as yard") }
     })
 
@@ -104,18 +109,37 @@ test "sittings that keep at the same time lose none of their yards" with scenari
   })
 }
 
-test "whatever fails during a keep, the file is whole and agrees with the reply" with scenarios {
+test "whatever fails during a save, the file is whole and agrees with the reply" with scenarios {
   with_game(() => {
+    typed = keeping_or_mirroring("Mine")
     write_file("new.yards", short_hop)
-    _ = run_command("new.yards", input: keeping("Mine"))
+    _ = run_command("new.yards", input: typed)
     write_file("my.yards", short_hop)
-    output = simulate(() => run_command("my.yards", input: keeping("Mine"))).stdout
+    output = simulate(() => run_command("my.yards", input: typed)).stdout
     if output.contains("can't be saved") { expect read_file("my.yards") == short_hop }
 
     power_loss()
     is_new = read_file("my.yards") == read_file("new.yards")
     expect is_new or read_file("my.yards") == short_hop
     if output.contains("Kept as yard 12") { expect is_new }
+  })
+}
+
+test "mirror changes only its own title in the file, and nothing if it's refused" with scenarios {
+  with_game(() => {
+    write_file("my.yards", "\n{both}")
+    _ = run_command(
+      "my.yards",
+      input: "yard 9\nmirror Short hop\nyard 1\nbuild\nmirror Short hop\n",
+    )
+    expect read_file("my.yards") == "\n{both}"
+
+    _ = run_command("my.yards", input: "yard 11\nmirror Short hop\n")
+    image = short_hop.replace("T W C . . . #", "# . . . C W T").replace("east", "west")
+    expect read_file("my.yards") == both.replace(short_hop, image)
+
+    _ = run_command("my.yards", input: "yard 11\nmirror Short hop\n")
+    expect read_file("my.yards") == both
   })
 }
 
@@ -160,5 +184,44 @@ test "a bad file's message has the title of a yard that loses, or else the line"
       result = run_command("bad.yards", input: "yards\n")
       expect result.exit_code == 1 and result.stdout == "" and result.stderr.contains(mention)
     }
+  })
+}
+
+test "mirror and its refusals have the owner's wording" with scenarios {
+  with_game(() => {
+    expect_sitting("mirror", "")
+    expect_sitting("mirror_refusals", "")
+    expect_sitting("mirror_unsaved", "no/such/folder.yards")
+  })
+}
+
+test "a mirror image is saved, and mirrors back in the next sitting" with scenarios {
+  with_game(() => {
+    expect_sitting("mirror_plan", "my.yards")
+    expect_sitting("mirror_again", "my.yards")
+  })
+}
+
+const zigzag = `
+  title Zigzag
+  T . . . . . .
+  . . X . C . .
+  . . \ . . . ~
+  . . . . . . .
+  # . . . . Y .
+  hoop X -10
+  hoop Y 3
+  allow 3
+  place c1 \
+  place e3 /
+  throw 12 east
+  declare 5 X south
+  `
+
+test "the own yard that the player is in is replaced by its mirror image" with scenarios {
+  with_game(() => {
+    write_file("ann.yards", zigzag)
+    expect_sitting("mirror_own", "ann.yards")
+    expect_sitting("mirror_own_reload", "ann.yards")
   })
 }

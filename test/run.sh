@@ -61,6 +61,11 @@ expect_count 1 'Kept as yard 20011: One more'
 echo yards | "$PROGRAM" many.yards > out
 expect_count 20000 '  Hop '
 expect_count 1 '20011  One more'
+printf 'yard 20010\nmirror Hop 1\n' | "$PROGRAM" many.yards > out
+expect_count 1 'Kept as yard 11: Hop 1'
+cp many.yards out
+expect_count 1 '# . . . C W T'
+expect_count 19999 'T W C . . . #'
 
 # The fullest draft there is: four hoops that send back, and every arrival at each.
 {

@@ -1,0 +1,6 @@
+yard 11
+solution
+mirror Grandfather again
+yard 12
+solution
+yards

@@ -1,0 +1,5 @@
+mirror
+mirror xxxxxxxxxxxxxxxxxxxxxxxxxxxxxxxxxxxxxxxxx
+build
+mirror Sketch
+yards

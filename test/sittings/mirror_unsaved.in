@@ -1,0 +1,2 @@
+mirror Lost
+yards
