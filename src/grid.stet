@@ -93,6 +93,13 @@ pub table Slant.mirrored(self) -> Slant {
   :falling => :rising
 }
 
+// Flipping exchanges the two sides and the two slants, and leaves north and south alone.
+pub proof fn flips_follow_geometry(square: Square, heading: Heading, slant: Slant) {
+  claim square.mirrored().column + square.column == 6 and square.mirrored().row == square.row
+  claim heading.mirrored().step() == (-heading.column_step, heading.row_step)
+  claim slant.mirrored() != slant
+}
+
 pub fn column_letter(column: Column) -> Char { Char(u8('a') + u8(column)) }
 
 // The north-west corner is "a1".

@@ -1,7 +1,7 @@
 // What the player chooses in a yard: the deflectors, the throw and the arrivals from the future.
 import ./calendar { ThrowDay }
 import ./grid { Heading, Slant, Square }
-import ./yard { Allowance, Hoop, Piece, Tile, Yard, has_only_put }
+import ./yard { Allowance, Hoop, Piece, Tile, Yard, has_only_put, is_mirror_image }
 
 pub data Throw { day: ThrowDay, heading: Heading }
 
@@ -218,13 +218,48 @@ pub spec fn allows_only(before: Plan, after: Plan, count: Int) -> Bool {
 // The same moves, flipped from left to right along with their yard. The history needn't be a mirror
 // image, since a knock still turns a ball to its right.
 pub fn Plan.mirrored(self) -> Plan {
+  claim is_mirror_image(@yard, result.yard)
+  claim every square: Square {
+    result.deflectors.get(square) == @deflectors.get(square.mirrored())?.mirrored()
+  }
+
+  claim result.throw?.day == @throw?.day and result.throw?.heading == @throw?.heading.mirrored()
+  claim result.arrivals.size == @arrivals.size and every at, was in @arrivals {
+    now = result.arrivals[at]
+    now.day == was.day and now.hoop == was.hoop.mirrored() and now.heading == was.heading.mirrored()
+  }
+
   var deflectors = Map<Square, Slant>()
-  for square, slant in @deflectors { deflectors[square.mirrored()] = slant.mirrored() }
+  for square, slant in @deflectors {
+    invariant every other: Square {
+      deflectors.get(other)
+        == if _rest.has(other.mirrored()) {
+          none
+        } else {
+          @deflectors.get(other.mirrored())?.mirrored()
+        }
+    }
+
+    deflectors[square.mirrored()] = slant.mirrored()
+  }
 
   Plan {
     yard: @yard.mirrored(),
     deflectors,
     throw: @throw.map(throw => Throw { ..throw, heading: throw.heading.mirrored() }),
     arrivals: @arrivals.map(arrival => arrival.mirrored()),
+  }
+}
+
+// Flipping twice gives back the picture and every move.
+pub proof fn mirroring_twice(plan: Plan) {
+  claim if plan.mirrored().mirrored() returns again {
+    again.yard.deflector_limit == plan.yard.deflector_limit
+      and again.throw == plan.throw
+      and again.arrivals == plan.arrivals
+      and every square: Square {
+        again.yard.tile(square) == plan.yard.tile(square)
+          and again.deflectors.get(square) == plan.deflectors.get(square)
+      }
   }
 }

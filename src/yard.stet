@@ -160,11 +160,38 @@ pub spec fn has_only_put(before: Yard, after: Yard, square: Square, piece: Piece
 pub fn Yard.allow(edit self, count: Allowance) { @deflector_limit = count }
 
 pub fn Yard.mirrored(self) -> Yard {
+  claim is_mirror_image(self, result)
+  claim result.hoops == @hoops.map(hoop => hoop.mirrored())
+
   var features = Map<Square, Tile>()
-  for square, tile in @features { features[square.mirrored()] = tile.mirrored() }
+  for square, tile in @features {
+    invariant every other: Square {
+      features.get(other)
+        == if _rest.has(other.mirrored()) {
+          none
+        } else {
+          @features.get(other.mirrored())?.mirrored()
+        }
+    }
+
+    features[square.mirrored()] = tile.mirrored()
+  }
 
   hoops = @hoops.map(hoop => hoop.mirrored())
   Yard { ..self, features, thrower: @thrower.mirrored(), hoops }
+}
+
+// Each piece is on the opposite square. A deflector has the other slant, and a hoop has the same
+// letter and days.
+pub spec fn is_mirror_image(yard: Yard, image: Yard) -> Bool {
+  image.deflector_limit == yard.deflector_limit and every square: Square {
+    now = image.tile(square)
+    match yard.tile(square.mirrored()) {
+      :deflector(slant) => now is :deflector(other) and other != slant
+      :hoop(hoop) => now == :hoop(Hoop { letter: hoop.letter, square, shift: hoop.shift })
+      else => now == yard.tile(square.mirrored())
+    }
+  }
 }
 
 test "a yard holds what its picture shows" (square: Square) {
