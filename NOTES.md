@@ -56,13 +56,13 @@
   the title of one of the game's ten, and then names an own yard beside that one.
 - A solution's deflectors are in the order of their squares' names, so a5 comes before b1. Arrivals
   on one day are in the order of contradictions.
-- `mirror` is refused if the flipped solution doesn't win. A knock alone is no reason to refuse it,
-  so yards 6 to 8 have mirror images, though their copies take each other's paths there.
+- `mirror` is refused if the flipped solution doesn't win. A knock alone is no reason to refuse
+  it, so yards 6 to 8 have mirror images, though their copies take each other's paths there.
 - A bad title is refused as such wherever you are, so that comes before `mirror`'s other refusals.
 
 ### The file
-- `mirror` saves just as `keep` does, so all that's said of `keep` here goes for it too. It flips the
-  yard as this sitting has it, whatever the file now says.
+- `mirror` saves just as `keep` does, so all that's said of `keep` here goes for it too. It flips
+  the yard as this sitting has it, whatever the file now says.
 - `keep` reads the file again, and adds or replaces just its own title there. So what another
   sitting or an editor has done to the file stays, and shows at the next start, when the numbers
   may differ. If the file has gone bad meanwhile, `keep` is refused.

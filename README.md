@@ -26,7 +26,8 @@ verdict: won, missed, or rejected at its earliest contradiction.
 ## Your own yards
 `build` copies the yard that you're in, and your plan for it, into a draft, replacing any earlier
 one. `yard 3` leaves the draft, and `draft` goes back. You plan and `play` there as anywhere, but a
-win marks nothing, and there's no `hint`, `solution` or `next`. These work only in the draft:
+win marks nothing, and there's no `hint`, `solution`, `next` or `mirror`. These work only in the
+draft:
 
 | Command | What it does |
 |-|-|
@@ -45,14 +46,27 @@ solution, and its one hint gives the throw. You stay in the draft, and later edi
 what's kept. A title has 1 to 40 characters, and no control characters. Keeping under exactly the
 title of one of your own yards replaces it, under its old number. The game's ten never change.
 
+### Mirror images
+`mirror Other side` keeps the yard that you're in, flipped from left to right, as one of your own.
+Columns a and g change places, as do b and f, and c and e, and each deflector takes the other slant.
+Hoops keep their letters and days, and you get as many deflectors. The solution is the original's,
+flipped in the same way, with east and west exchanged. Your plan plays no part, and you needn't have
+won the original.
+
+The title, the number, the hint and the saving are as for `keep`. You stay where you are, even if
+that's the yard that's replaced, and any draft is left as it was.
+
+Copies that meet still turn to their own right, so a solution that relies on a knock can lose when
+it's flipped. Then `mirror` is refused. Of the game's ten, that's so for yards 9 and 10.
+
 ### The file
     tmp/main my.yards
 
-This loads your own yards from my.yards, in order, and saves each `keep` there before confirming it.
-A missing file is made at the first `keep`. If a `keep` can't be saved it's refused, and the file is
-as it was. (If a disk fails so that the save can be neither finished nor undone, the refusal says
-that the yard may be in the file.) With no file, your yards last for the sitting. Wins, plans and
-the draft are never saved.
+This loads your own yards from my.yards, in order, and saves each `keep` or `mirror` there before
+confirming it. A missing file is made at the first save. If a yard can't be saved it's refused, and
+the file is as it was. (If a disk fails so that the save can be neither finished nor undone, the
+refusal says that the yard may be in the file.) With no file, your yards last for the sitting. Wins,
+plans and the draft are never saved.
 
 The file is plain text, which you can edit, join to others and send. Blank lines are ignored. Each
 yard is a title, five rows of picture with one `T` and one `C`, a line for each hoop, the number of
@@ -111,19 +125,26 @@ These hold for every yard and every plan, unless the program panics, which no te
 - **Keeping.** The draft is kept exactly when its plan wins and, if there's a file, the save
   succeeds. The yard that's kept, and handed to the save, is the draft's. It replaces the own yard
   with that title or else comes last, unwon and with an empty plan, and no other yard changes. A
-  refusal changes nothing in the sitting. No two own yards have one title. Nothing but `keep` writes
-  to a file. What a save writes is only tested.
+  refusal changes nothing in the sitting. No two own yards have one title. Nothing but `keep` and
+  `mirror` writes to a file. What a save writes is only tested.
+- **Mirroring.** Outside the draft, the current yard's mirror image is kept exactly when its flipped
+  solution wins and, if there's a file, the save succeeds. Each piece is on the opposite square,
+  deflectors have the other slant, and the hoops' letters and days and the number of deflectors are
+  the same. It's kept as above, so no other yard changes and a refusal changes nothing in the
+  sitting. Your place and the draft stay as they were. Flipping a plan twice gives back its picture
+  and all its moves. Writing the flipped moves as the new yard's solution is only tested.
 - **A sitting.** A yard becomes won exactly when it's played with a throw and the verdict is a win,
-  and it stays won unless `keep` replaces it. Apart from that, only an accepted change alters a
-  yard's plan, and only the current yard's. `build` copies the current yard and plan, and otherwise
-  only what's accepted in the draft alters it. A line that isn't understood changes nothing.
+  and it stays won unless `keep` or `mirror` replaces it. Apart from that, only an accepted change
+  alters a yard's plan, and only the current yard's. `build` copies the current yard and plan, and
+  otherwise only what's accepted in the draft alters it. A line that isn't understood changes
+  nothing.
 
 ## What's checked when a yard is made or edited
 Its thrower and hoops stand on their own squares, and no two hoops share a letter. The proofs rely
 on this. The ten yards are made when the program is built, so a picture that breaks it won't build.
 
-Each time that a yard is kept or loaded, the lines of its solution are read by the game's parser and
-played from an empty plan. A sitting can't hold a yard unless they win.
+Each time that a yard is kept, mirrored or loaded, the lines of its solution are read by the game's
+parser and played from an empty plan. A sitting can't hold a yard unless they win.
 
 ## What's only tested
 - Turning a picture into a yard, a typed line into a command, and a day into its name.
@@ -139,8 +160,11 @@ played from an empty plan. A sitting can't hold a yard unless they win.
 - That the first five yards have just one answer without a knock, and the last five have none.
 - That the edits in the claims are the intended ones, and that a kept yard's solution is the draft's
   plan. Thousands of random edits and keeps are compared with a separate model.
+- That a mirror image shows the flipped solution, and that it can be mirrored in turn, which gives
+  back the first yard and its solution's moves. Hundreds of winning yards, with and without knocks,
+  are compared with the model's flip.
 - The file: that a kept yard comes back the same, on over a thousand random yards, and that each
   kind of mistake is refused at its line, on examples.
-- Saving: a failure at each step, a kill, a power cut, and three sittings that keep at once, on a
-  simulated machine.
+- Saving: a failure at each step, a kill, a power cut, and four sittings that keep or mirror at
+  once, on a simulated machine.
 - The other replies, moving between yards, and reading and printing lines, on examples.
