@@ -247,7 +247,13 @@ test "any sitting's replies fit an 80-column screen" (first_yard: u8, steps: Lis
   var replies: List<Text> = [game.opening(), game.obey(:yard(1 + first_yard % 10))]
   for step in steps { replies.push(game.take_step(step)) }
 
-  for line in replies.join("\n").lines() { expect line.size <= 80 }
+  for line in replies.join("\n").lines() { expect line.char_count() <= 80 }
+}
+
+test "a title is confirmed whole, however many bytes it takes" {
+  var game = Game()
+  title = "a日😀aa日日😀aaa😀é😀😀aaé😀日😀日aéééé"
+  expect game.respond("mirror {title}") == "Kept as yard 11: {title}"
 }
 
 test "the solution wins after any sitting" (first_yard: u8, steps: List<Step>) {
