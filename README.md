@@ -92,10 +92,14 @@ the line and the yard's title where there is one, and exits with 1.
 ## What's proved
 These hold for every yard and every plan, unless the program panics, which no test has seen it do.
 
-- **The days.** Each ball that a day leaves in play rolls exactly once on the next, up to day 28,
-  among all the others. The throw and each declared arrival appear exactly once, on their day, at
-  their square and with their heading. So does a ball that's sent forward, unless that's past day
-  28. Nothing else appears or rolls.
+They share two gaps, which are only tested. One is reading what you type as a command or a title.
+The other is the file: that a save goes to the file you named, that it writes the yard rightly and
+leaves the others there alone, and that they all load again. So the rules for keeping and mirroring
+are about the yards in a sitting, which is one run of the game.
+
+- **The days.** Each ball that's still in play rolls exactly once a day, up to day 28. The throw and
+  each declared arrival appear exactly once, on their day, at their square and with their heading.
+  So does a ball that's sent forward, unless that's past day 28. Nothing else appears or rolls.
 - **A roll.** A ball moves one square, or leaves at the edge. It's knocked exactly when it rolls
   onto the same square as another or trades squares with it, and then both turn right. After that, a
   deflector turns it as a mirror would, and a post reverses it. Water and the thrower stop it, a
@@ -104,40 +108,41 @@ These hold for every yard and every plan, unless the program panics, which no te
   nothing knocks it then, even on its own square.
 - **Copies never merge.** On no day do two balls in play have the same square and heading, and no
   two ever go back to make the same arrival.
-- **The verdict.** It's a win exactly when a ball is caught, each declared arrival matches exactly
-  one departure into the past in day, hoop and direction, and each such departure matches exactly
-  one arrival. It's a rejection exactly when one of them doesn't.
+- **The verdict.** A history agrees with itself when each declared arrival matches exactly one
+  departure into the past in day, hoop and direction, and each such departure matches exactly one
+  arrival. It's rejected exactly when it doesn't agree, and wins exactly when it agrees and a ball
+  is caught.
 - **The contradiction** in a rejection is real, and none comes before it by day, then hoop, then
-  direction. It's the first one in the referee's tally, which has each arrival that was declared or
-  sent, once and in order, with its true counts.
-- **The closing words** say rightly whether there was a catch, give the referee's verdict, and for
+  direction. The list of arrivals is made from the same count, which has each arrival that was
+  declared or sent, once and in that order.
+- **The closing words** of `play` say rightly whether there was a catch, give that verdict, and for
   a rejection name the contradiction's day.
-- **The solution of each of the ten yards,** read by the game's own parser, is judged a win from an
-  empty plan. For own yards, that's checked, as below.
+- **The solution of each of the ten yards** wins, starting from an empty plan. For own yards, that's
+  checked, as below.
 - **Changes to a plan.** A change is accepted exactly when the rules allow it. It then alters what
   it names and nothing else, and one that's refused leaves the plan as it was. A plan never has more
-  deflectors than the yard gives, or one that's off the grass.
+  deflectors than the yard gives, or one that's off the grass. Each of its arrivals is declared
+  once, at a hoop that sends back.
 - **Edits to the draft.** `put` and `allow` are accepted exactly when the rules allow them, and one
   that's refused changes nothing. `put` alters its square, and leaves grass where the thrower, the
   catcher or that hoop stood. A declaration stays exactly if its hoop is still there and sends back.
-  `allow` alters only the number of deflectors. No edit leaves a plan with too many deflectors, one
-  off the grass, or an arrival that's repeated or isn't at a hoop that sends back.
-- **Keeping.** The draft is kept exactly when its plan wins and, if there's a file, the save
-  succeeds. The yard that's kept, and handed to the save, is the draft's. It replaces the own yard
-  with that title or else comes last, unwon and with an empty plan, and no other yard changes. A
-  refusal changes nothing in the sitting. No two own yards have one title. Nothing but `keep` and
-  `mirror` writes to a file. What a save writes is only tested.
+  `allow` alters only the number of deflectors. No edit leaves a plan that breaks the limits above.
+- **Keeping.** The draft is kept exactly when its plan wins and, if there's a file, the save reports
+  success. The kept yard has the draft's picture, hoops and number of deflectors, and starts unwon
+  with an empty plan. It replaces the own yard with that title, or else comes last, so no two own
+  yards share a title. No other yard in the sitting changes, and none does if `keep` is refused.
+  That your plan becomes its solution is only tested.
 - **Mirroring.** Outside the draft, the current yard's mirror image is kept exactly when its flipped
-  solution wins and, if there's a file, the save succeeds. Each piece is on the opposite square,
-  deflectors have the other slant, and the hoops' letters and days and the number of deflectors are
-  the same. It's kept as above, so no other yard changes and a refusal changes nothing in the
-  sitting. Your place and the draft stay as they were. Flipping a plan twice gives back its picture
-  and all its moves. Writing the flipped moves as the new yard's solution is only tested.
-- **A sitting.** A yard becomes won exactly when it's played with a throw and the verdict is a win,
-  and it stays won unless `keep` or `mirror` replaces it. Apart from that, only an accepted change
-  alters a yard's plan, and only the current yard's. `build` copies the current yard and plan, and
-  otherwise only what's accepted in the draft alters it. A line that isn't understood changes
-  nothing.
+  solution wins and, if there's a file, the save reports success. Each piece is on the opposite
+  square, deflectors have the other slant, and the hoops' letters and days and the number of
+  deflectors are the same. It joins the sitting as a kept draft does. Your place and the draft stay
+  as they were. Flipping a picture and its moves twice gives them back. That the new yard's solution
+  is those flipped moves is only tested, and so is what a second `mirror` gives.
+- **A sitting.** A yard becomes won exactly when you `play` it and win, and then it stays won. Its
+  plan changes only when you make an accepted change in that yard. The exception to both is a yard
+  that `keep` or `mirror` replaces, which starts afresh. `build` copies the current yard and plan
+  into the draft, which then changes only by what's accepted there. A line that isn't understood
+  changes nothing. Nothing but `keep` and `mirror` writes to a file.
 
 ## What's checked when a yard is made or edited
 Its thrower and hoops stand on their own squares, and no two hoops share a letter. The proofs rely
