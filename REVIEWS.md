@@ -49,3 +49,39 @@ These follow NOTES.md, so I don't count them as bugs. I saw each happen.
   leaves the other name with the old contents. I couldn't try a file that I may not write.
 - Eight sittings saving 320 yards at once, and 25 kills during saves. No confirmed yard was lost.
 - 50,000 yards, which took 0.9 s to load, and 0.7 s more for a `mirror`.
+
+## 2027-01-06, second review, at b7e4b20
+I looked where the review above didn't, and found no new bug. The code hasn't changed since, so its
+bug and its questions still stand.
+
+### For the owner to decide
+These follow NOTES.md, so I don't count them as bugs. I saw each happen.
+- **The refusal of `mirror` reaches well beyond yards 9 and 10.** Of 28 random yards whose win has a
+  knock, it refused 15. Of 1,500 variations on those, most with balls from nowhere, it refused 1,492.
+  In each the flipped solution does lose. So the open question in NOTES.md matters for many of the
+  paradoxes that players will build.
+- **A title can be invisible, or look just like another.** `mirror` and one zero-width space (U+200B)
+  keeps a yard whose line in `yards` shows only its number. "Café" with é as one code point, and with
+  e and a combining accent, are two yards, so retyping a friend's title may add a yard where you
+  meant to replace one. Nothing is lost. Should blank titles be refused, and such pairs count as one?
+
+### What I tried, and found right
+- Wins with a knock, which the review above had only on the game's own yards. I loaded, played and
+  mirrored those 1,528 against a model of my own. The same 21 had mirror images, and mirroring those
+  back gave the model's file, byte for byte.
+- The rest of `play`'s reply, on those wins and on 1,500 random plans with up to 400 declarations
+  drawn: each day's picture, each ball's lines in the diary, the numbers of the thrown ball's copies,
+  and the count of balls that were never thrown.
+- A win with 157 arrivals. A file of 100 of them loaded, played and saved a mirror image in 0.07 s.
+- Every layout of deflectors and every throw in the ten yards. Without a knock, the thrown ball has
+  one way to win in each of the first five, and none in the rest. I also read the hints against the
+  solutions' diaries.
+- 1,500 files with one mistake at a known line, among blank lines and with either kind of line end.
+  Each was refused at that very line. A losing yard's title is reported intact with backslashes,
+  emoji and joiners in it.
+- A read-only file, a read-only folder and an unreadable file, as root without its capabilities, and
+  a limit on file size. Each was refused, and no refused save showed in the file. A save keeps the
+  file's permissions.
+- File names of 255 bytes, with a newline and not in UTF-8, and /dev/null. A link pointed elsewhere
+  and a folder renamed during a sitting. A real terminal, left by Ctrl-D and by Ctrl-C, and commands
+  with a byte-order mark and Windows line ends.
