@@ -1,8 +1,8 @@
 // These tests run the real main on a simulated machine.
 import tasks
 import server/scenarios {
-  CommandResult, power_loss, read_file, run_command, set_disk_fault, start_command, wait,
-  write_file,
+  CommandResult, HostProcess, power_loss, read_file, run_command, set_disk_fault, start_command,
+  wait, write_file,
 }
 import ./yard_file { both, short_hop }
 
@@ -106,6 +106,71 @@ test "sittings that keep and mirror at the same time lose none of their yards" w
     })
 
     expect yard_file.read(read_file("my.yards") else "").map(each => each.title).sorted() == titles
+  })
+}
+
+const clash = "Not kept, because the file now has a different yard with that title."
+
+fn start_sitting() -> HostProcess {
+  game = start_command("my.yards")
+  wait(1s)
+  game
+}
+
+fn reply_to(game: HostProcess, lines: Str) -> Text {
+  game.type_text(lines)
+  wait(1s)
+  last_reply(game.stdout())
+}
+
+test "a save is refused if another sitting has saved a different yard under that title"
+    with scenarios {
+  with_game(() => {
+    first = start_sitting()
+    second = start_sitting()
+    expect reply_to(first, "mirror Mine\n") == "Kept as yard 11: Mine"
+    saved = read_file("my.yards")
+
+    typed = each("yard 2\nmirror Mine\n", keeping("Mine"))
+    for _ in 0..2 { expect reply_to(second, typed) == clash }
+    expect reply_to(second, "yard 11\n") == "The yards run from 1 to 10."
+    expect read_file("my.yards") == saved
+
+    // The player can choose another title, or start afresh and replace that yard.
+    expect reply_to(second, typed.replace("Mine", "Other")) == "Kept as yard 11: Other"
+    expect reply_to(start_sitting(), typed) == "Kept as yard 11: Mine"
+  })
+}
+
+test "a save is refused if that yard's picture was edited during the sitting" with scenarios {
+  with_game(() => {
+    write_file("my.yards", both)
+    game = start_sitting()
+    edited = both.replace("#", "~")
+    write_file("my.yards", edited)
+
+    expect reply_to(game, keeping_or_mirroring("Short hop")) == clash
+    expect read_file("my.yards") == edited
+    _ = reply_to(game, "yard 11\n")
+    expect game.stdout().contains("T W C . . . #")
+  })
+}
+
+test "of two sittings that save different yards under one new title, one is confirmed"
+    with scenarios {
+  with_game(() => {
+    games = [start_sitting(), start_sitting()]
+    simulate(only: [], () => {
+      games[0].type_text(keeping("Mine"))
+      games[1].type_text("mirror Mine\n")
+      for game in games { game.close_input() }
+      for game in games { expect game.wait_for_exit(1m) == 0 }
+    })
+
+    replies = games.map(game => Text(last_reply(game.stdout())))
+    expect replies.sorted() == ["Kept as yard 11: Mine", clash]
+    row = if replies[0] == clash { ". C . X . T ." } else { ". T . X . C ." }
+    expect (read_file("my.yards") else "").contains(row)
   })
 }
 
