@@ -240,6 +240,14 @@ fn Game.mirror(edit self, title: Title, at: Size) -> Text {
 
 // Saves an own yard, and then adds it to the sitting or replaces the one with its title.
 fn Game.add_own(edit self, puzzle: Winnable) -> Text {
+  // No yard in the file is lost, unless it's one of this sitting's own, and has this title.
+  claim before yard_file.write(written) {
+    last yard_file.read returned found and every at, was in found {
+      (at < written.size and written[at] == was)
+        or (was.title == puzzle.title and (old self).owns(was))
+    }
+  }
+
   title = puzzle.title
   if @file is some(file) {
     shelf.save(file, puzzle) catch e {
@@ -262,6 +270,10 @@ fn Game.add_own(edit self, puzzle: Winnable) -> Text {
   }
 
   "Kept as yard {at + 1}: {title}"
+}
+
+spec fn Game.owns(self, puzzle: Winnable) -> Bool {
+  any at in puzzles.all.size..@attempts.size { @attempts[at].puzzle == puzzle }
 }
 
 fn Game.play(edit self) -> Text {
