@@ -21,6 +21,8 @@
 9. Mirroring a mirror image gives me back the first yard's picture, and the moves of its solution.
 10. `mirror` changes no yard but the own yard with that title, and a refused one changes nothing, in
     the sitting or in the file.
+11. A save never replaces a yard in the file with a different one, unless this sitting loaded or
+    saved that very yard.
 
 ## Other rules
 ### Playing
@@ -64,8 +66,8 @@
 - `mirror` saves just as `keep` does, so all that's said of `keep` here goes for it too. It flips
   the yard as this sitting has it, whatever the file now says.
 - `keep` reads the file again, and adds or replaces just its own title there. So what another
-  sitting or an editor has done to the file stays, and shows at the next start, when the numbers
-  may differ. If the file has gone bad meanwhile, `keep` is refused.
+  sitting or an editor has done to the other yards stays, and shows at the next start, when the
+  numbers may differ. If the file has gone bad meanwhile, `keep` is refused.
 - `keep` writes the whole file in the game's own spacing and order of lines. It makes no folders.
 - If the disk fails so that a save can be neither finished nor undone, `keep` is refused, and says
   that the yard may be in the file even so. A refused `keep` doesn't change the exit code.

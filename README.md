@@ -68,6 +68,11 @@ the file is as it was. (If a disk fails so that the save can be neither finished
 refusal says that the yard may be in the file.) With no file, your yards last for the sitting. Wins,
 plans and the draft are never saved.
 
+Another sitting or an editor may change the file while you play. A save is refused if the file's
+yard of that title is neither the one that your sitting has under it, nor the one being saved. Yards
+differ if their picture, hoops, number of deflectors or solution do, however the file spells them.
+You can choose another title, or start the game afresh, see that yard and replace it.
+
 The file is plain text, which you can edit, join to others and send. Blank lines are ignored. Each
 yard is a title, five rows of picture with one `T` and one `C`, a line for each hoop, the number of
 deflectors, and the solution:

@@ -249,20 +249,22 @@ fn Game.add_own(edit self, puzzle: Winnable) -> Text {
   }
 
   title = puzzle.title
+  own = @attempts[puzzles.all.size..]
+  at = puzzles.all.size + (own.find_where(attempt => attempt.puzzle.title == title) else own.size)
   if @file is some(file) {
-    shelf.save(file, puzzle) catch e {
+    shelf.save(file, puzzle, known: @attempts.get(at)?.puzzle) catch e {
       return match e {
         io.Error(cause) => "Not kept, because the file can't be saved: {cause.reason}."
         yard_file.Flaw(flaw) =>
           "Not kept, because the file now has a mistake on line {flaw.line_number}."
+        shelf.TitleTaken(_) =>
+          "Not kept, because the file now has a different yard with that title."
         shelf.NotUndone(_) =>
           "Not kept, because the disk is failing. It may be in the file even so."
       }
     }
   }
 
-  own = @attempts[puzzles.all.size..]
-  at = puzzles.all.size + (own.find_where(attempt => attempt.puzzle.title == title) else own.size)
   if at < @attempts.size {
     @attempts[at] = Attempt(puzzle)
   } else {

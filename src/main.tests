@@ -156,6 +156,20 @@ test "a save is refused if that yard's picture was edited during the sitting" wi
   })
 }
 
+test "the other refusals come before that for a different yard in the file" with scenarios {
+  with_game(() => {
+    game = start_sitting()
+    write_file("my.yards", short_hop)
+    expect reply_to(game, "yard 9\nmirror Short hop\n").ends_with("the flipped solution loses.")
+    expect reply_to(game, "build\nkeep Short hop\n") == "Only a draft whose plan wins can be kept."
+    expect reply_to(game, "yard 1\nmirror Short hop\n") == clash
+
+    write_file("my.yards", "{both}to do\n")
+    expect reply_to(game, "mirror Short hop\n")
+      == "Not kept, because the file now has a mistake on line 24."
+  })
+}
+
 test "of two sittings that save different yards under one new title, one is confirmed"
     with scenarios {
   with_game(() => {

@@ -6,6 +6,9 @@ import ./yard_file
 // A save failed at its very end, and then the old file couldn't be put back.
 pub data NotUndone {}
 
+// The file has a yard of that title which the sitting has never seen.
+pub data TitleTaken {}
+
 pub fn load(file: Path) -> List<Winnable> {
   claim if succeeds { yard_file.titles_differ(result) }
 
@@ -17,11 +20,12 @@ fn contents_of(file: Path) -> List<u8>? {
 }
 
 // Adds the yard, or replaces the one with its title. This starts from the file as it is now, since
-// another sitting or an editor may have changed it.
-pub fn save(file: Path, puzzle: Winnable) {
+// another sitting or an editor may have changed it. `known` is the yard that the sitting has under
+// that title, and no other may be replaced.
+pub fn save(file: Path, puzzle: Winnable, known: Winnable?) {
   var before: List<u8>? = none, after: List<u8>? = none
   io.update(file, contents => {
-    saved = with_yard(contents else [], puzzle)
+    saved = with_yard(contents else [], puzzle, known)
     before = contents.map(bytes => copy bytes)
     after = saved
     saved
@@ -34,9 +38,11 @@ pub fn save(file: Path, puzzle: Winnable) {
   }
 }
 
-fn with_yard(contents: [u8], puzzle: Winnable) -> List<u8> {
+fn with_yard(contents: [u8], puzzle: Winnable, known: Winnable?) -> List<u8> {
   var own = yard_file.read(contents)
   if own.find_where(other => other.title == puzzle.title) is some(at) {
+    // `puzzles.from_plan` made all of these, so how the file spells a yard makes no difference.
+    if own[at] != known and own[at] != puzzle { fail TitleTaken {} }
     own[at] = puzzle
   } else {
     own.push(puzzle)

@@ -11,20 +11,20 @@ test "a missing file has no yards, and is made by the first save" {
   expect load("my.yards").is_empty()
   expect Fs.files.is_empty()
 
-  save("my.yards", yard_in(short_hop))
-  save("my.yards", yard_in(there_and_back))
+  save("my.yards", yard_in(short_hop), known: none)
+  save("my.yards", yard_in(there_and_back), known: none)
   expect io.read_text("my.yards") == both
 }
 
 test "a yard that's replaced keeps its place in the file" {
   io.save("my.yards", both)
-  save("my.yards", yard_in(short_hop.replace("#", "~")))
+  save("my.yards", yard_in(short_hop.replace("#", "~")), known: yard_in(short_hop))
   expect io.read_text("my.yards") == both.replace("#", "~")
 }
 
 test "a file that has gone bad isn't written over" {
   io.save("my.yards", "{short_hop}to do\n")
-  expect save("my.yards", yard_in(there_and_back)) fails Flaw { line_number: 11, .. }
+  expect save("my.yards", yard_in(there_and_back), known: none) fails Flaw { line_number: 11, .. }
   expect io.read_text("my.yards") == "{short_hop}to do\n"
 }
 
@@ -34,7 +34,7 @@ test "whichever step of a save fails, the file is as it was" {
   before = contents_of("my.yards")
 
   Fs.failing_changes = [each(0..12)]
-  save("my.yards", yard_in(there_and_back)) catch e {
+  save("my.yards", yard_in(there_and_back), known: none) catch e {
     expect e is io.Error(_)
     expect contents_of("my.yards") == before
     return
@@ -48,10 +48,10 @@ test "if the disk fails for good, a save says whether the file is as it was" {
   syncs = each(0..2)
   Fs.syncs_before_failure = syncs
   if syncs == 0 {
-    expect save("my.yards", yard_in(there_and_back)) fails io.Error { .. }
+    expect save("my.yards", yard_in(there_and_back), known: none) fails io.Error { .. }
     expect io.read_text("my.yards") == short_hop
   } else {
-    expect save("my.yards", yard_in(there_and_back)) fails NotUndone {}
+    expect save("my.yards", yard_in(there_and_back), known: none) fails NotUndone {}
     expect io.read_text("my.yards") == both
   }
 }
