@@ -1,4 +1,5 @@
 // These tests run the real main on a simulated machine.
+import sim
 import tasks
 import server/scenarios {
   CommandResult, HostProcess, power_loss, read_file, run_command, set_disk_fault, start_command,
@@ -201,6 +202,25 @@ test "whatever fails during a save, the file is whole and agrees with the reply"
     is_new = read_file("my.yards") == read_file("new.yards")
     expect is_new or read_file("my.yards") == short_hop
     if output.contains("Kept as yard 12") { expect is_new }
+  })
+}
+
+test "a save that fails and is undone takes no other sitting's yard with it" with scenarios {
+  with_game(() => {
+    if each(false, true) { write_file("my.yards", short_hop) }
+    (failing_change, operation) = (each(0..8), each(1..=50))
+    scenarios.main_host().edit_disk(disk => { disk.failing_changes = [failing_change] })
+    (_, other) = sim.pause_at_file_operation(
+      operation,
+      1m,
+      () => run_command("my.yards", input: "mirror Mine\n"),
+      _ => run_command("my.yards", input: "mirror Yours\n"),
+    )
+
+    if operation == 50 { expect other is none }  // So no operation was left out.
+    if other is some(result) and result.stdout.contains("Kept as yard") {
+      expect (read_file("my.yards") else "").contains("title Yours\n")
+    }
   })
 }
 
