@@ -1,4 +1,5 @@
 // Loads own yards from the player's file, and saves them there.
+import file_changes
 import io
 import ./puzzles { Winnable }
 import ./yard_file
@@ -54,7 +55,9 @@ fn with_yard(contents: [u8], puzzle: Winnable, known: Winnable?) -> List<u8> {
 // A save's last step is to sync the folder. If that's what failed, the new file is already in
 // place, and a yard that was refused would come back next time.
 fn undo(file: Path, before: List<u8>?, saved: List<u8>) {
-  if before == saved or contents_of(file) != saved { return }
-  restored = before else return io.remove(file)
+  if before == saved { return }
+  seen = file_changes.snapshot(file)
+  if seen.bytes != saved { return }
+  restored = before else return seen.remove_if_unchanged(file)
   io.update(file, now => if now is some(newer) and newer != saved { copy newer } else { restored })
 }
