@@ -242,6 +242,26 @@ test "mirror changes only its own title in the file, and nothing if it's refused
   })
 }
 
+const not_utf8 = "The title isn't UTF-8 text."
+
+test "titles in Latin-1 or Windows-1251 are refused, and make no file" with scenarios {
+  with_game(() => {
+    latin = concat(["mirror Caf", [0xe9], "\nyard 2\nmirror Caf", [0xe8], "\n"])
+    cyrillic = concat([
+      "build\nthrow 12 e\ndeclare 7 X e\nkeep ",
+      [0xcf, 0xf0, 0xf3, 0xe4],
+      "\nput a1 ~\nkeep ",
+      [0xcc, 0xee, 0xf1, 0xf2],
+      "\n",
+    ])
+
+    output = run_command("my.yards", input: concat([each(latin, cyrillic), "yard 11\n"])).stdout
+    expect output.count("\n\n{not_utf8}\n\n") == 2
+    expect last_reply(output) == "The yards run from 1 to 10."
+    expect read_file("my.yards") is none
+  })
+}
+
 // Each NAME.in is what's typed, and NAME.out is all that's printed.
 const sittings = embed "../test/sittings/"
 
