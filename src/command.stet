@@ -63,6 +63,9 @@ pub table Mistake | message: Str {
 }
 
 pub fn parse(line: Str) -> Command {
+  claim if succeeds and result is :keep(title) { is_title_after("keep", line, title) }
+  claim if succeeds and result is :mirror(title) { is_title_after("mirror", line, title) }
+
   lower = line.lower_ascii()
   match lower.words().list() {
     ["throw", day, heading] =>
@@ -100,6 +103,12 @@ pub fn parse(line: Str) -> Command {
     ["quit"] => :quit
     else => fail Mistake.unknown
   }
+}
+
+// The title is exactly what was typed after the verb, trimmed.
+spec fn is_title_after(verb: Str, line: [u8], title: Str) -> Bool {
+  typed = line.trim()
+  verb.size <= typed.size and typed[verb.size..].utf8() is some(rest) and title == unicode.trim(rest)
 }
 
 fn parse_throw_day(word: Str) -> ThrowDay {

@@ -8,6 +8,11 @@ import ./yard_file { Flaw }
 // Only keep and mirror write anything, so starting never touches a file, however bad it is.
 claim never uses files except [files.read, game.Game.keep, game.Game.mirror]
 
+// The game gets each line exactly as it was typed.
+claim before game.Game.respond(_, line) {
+  last io.Reader.read_line returned some(typed) and line.bytes == typed
+}
+
 // A time travel puzzle. Start it, and type help for its commands.
 data Options {
   file: cli.File?,  // load your own yards from this file, and keep them there

@@ -1,6 +1,8 @@
 // These tests run the real main on a simulated machine.
+import random
 import sim
 import tasks
+import unicode
 import server/scenarios {
   CommandResult, HostProcess, power_loss, read_file, run_command, set_disk_fault, start_command,
   wait, write_file,
@@ -259,6 +261,46 @@ test "titles in Latin-1 or Windows-1251 are refused, and make no file" with scen
     expect output.count("\n\n{not_utf8}\n\n") == 2
     expect last_reply(output) == "The yards run from 1 to 10."
     expect read_file("my.yards") is none
+  })
+}
+
+// Whole characters, and now and then a stray byte, half a character or a surrogate.
+fn random_title(edit rng: random.Rng) -> List<u8> {
+  good = ["a", "Z", " ", "\u{a0}", "é", "e\u{301}", "\u{fffd}", "\u{200d}", "\u{feff}", "😀"]
+  var pieces = List.filled_by(rng.below(6), _ => match rng.below(24) {
+    0 | 1 => concat([[u8(0x80 + rng.below(0x80))]])
+    2 => copy "😀".bytes[..1 + rng.below(3)]
+    3 => concat([[0xed, 0xa0, 0x80]])
+    else => copy good[rng.below(good.size)].bytes
+  })
+
+  pieces.insert(rng.below(pieces.size + 1), copy "x".bytes)
+  pieces.join([])
+}
+
+test "whatever bytes are typed as a title, a yard gets exactly those, trimmed, or is refused"
+    with scenarios {
+  with_game(() => {
+    (opening, verb) = each(("", "mirror"), ("build\nthrow 12 e\ndeclare 7 X e\n", "keep"))
+    var rng = random.new(6), input = copy opening.bytes
+    var titles = List<Text>(), replies = List<Text>()
+    for _ in 0..300 {
+      typed = random_title(edit rng)
+      input.append(concat(["{verb} ", typed, "\n"]))
+      if typed.utf8() is some(text) {
+        title = Text(unicode.trim(text))
+        titles.push_unique(title)
+        replies.push("Kept as yard {11 + (titles.find(title) else panic("it's there"))}: {title}")
+      } else {
+        replies.push(not_utf8)
+      }
+    }
+
+    expect titles.size >= 50 and replies.count(reply => reply == not_utf8) >= 50
+    output = run_command("my.yards", input: input).stdout
+    expect output.lines().filter(line => not line.is_empty()).last_items(300)
+      == replies.map(reply => reply[..])
+    expect yard_file.read(read_file("my.yards") else "").map(each => each.title) == titles
   })
 }
 
