@@ -214,7 +214,7 @@ test "a save that fails and is undone takes no other sitting's yard with it" wit
     scenarios.main_host().edit_disk(disk => { disk.failing_changes = [failing_change] })
     (_, other) = sim.pause_at_file_operation(
       operation,
-      1m,
+      100ms,
       () => run_command("my.yards", input: "mirror Mine\n"),
       _ => run_command("my.yards", input: "mirror Yours\n"),
     )
