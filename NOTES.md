@@ -23,6 +23,7 @@
     the sitting or in the file.
 11. A save never replaces a yard in the file with a different one, unless this sitting loaded or
     saved that very yard.
+12. A kept yard has exactly the title that I typed, trimmed.
 
 ## Other rules
 ### Playing

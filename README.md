@@ -43,8 +43,10 @@ forward.
 
 A kept yard starts unwon with an empty plan, and plays and counts like any other. Your plan is its
 solution, and its one hint gives the throw. You stay in the draft, and later edits don't touch
-what's kept. A title has 1 to 40 characters, and no control characters. Keeping under exactly the
-title of one of your own yards replaces it, under its old number. The game's ten never change.
+what's kept. Keeping under exactly the title of one of your own yards replaces it, under its old
+number. The game's ten never change.
+
+A title is UTF-8 text of 1 to 40 characters, with no control characters.
 
 ### Mirror images
 `mirror Other side` keeps the yard that you're in, flipped from left to right, as one of your own.

@@ -59,14 +59,15 @@ pub table Mistake | message: Str {
   bad_hoop_letter | "The hoops are W, X, Y and Z."
   bad_shift       | "A hoop sends 1 to 28 days either way, as in -7 for back or 2 for forward."
   bad_allow       | "Give a number of deflectors from 0 to 9, as in: allow 2"
+  title_not_utf8  | "The title isn't UTF-8 text."
   bad_title       | "Give a title of 1 to 40 characters, with no control characters."
 }
 
-pub fn parse(line: Str) -> Command {
+pub fn parse(line: [u8]) -> Command {
   claim if succeeds and result is :keep(title) { is_title_after("keep", line, title) }
   claim if succeeds and result is :mirror(title) { is_title_after("mirror", line, title) }
 
-  lower = line.lower_ascii()
+  lower = line.utf8_lossy().lower_ascii()
   match lower.words().list() {
     ["throw", day, heading] =>
       :change(:throw(Throw { day: parse_throw_day(day), heading: parse_heading(heading) }))
@@ -96,8 +97,8 @@ pub fn parse(line: Str) -> Command {
     ["next"] => :next
     ["build"] => :build
     ["draft"] => :draft
-    ["keep", ..] => :keep(parse_title(line.trim()["keep".size..]))
-    ["mirror", ..] => :mirror(parse_title(line.trim()["mirror".size..]))
+    ["keep", ..] => :keep(parse_typed_title(line.trim()["keep".size..]))
+    ["mirror", ..] => :mirror(parse_typed_title(line.trim()["mirror".size..]))
     ["rules"] => :rules
     ["help"] => :help
     ["quit"] => :quit
@@ -108,7 +109,9 @@ pub fn parse(line: Str) -> Command {
 // The title is exactly what was typed after the verb, trimmed.
 spec fn is_title_after(verb: Str, line: [u8], title: Str) -> Bool {
   typed = line.trim()
-  verb.size <= typed.size and typed[verb.size..].utf8() is some(rest) and title == unicode.trim(rest)
+  verb.size <= typed.size
+    and typed[verb.size..].utf8() is some(rest)
+    and title == unicode.trim(rest)
 }
 
 fn parse_throw_day(word: Str) -> ThrowDay {
@@ -158,6 +161,10 @@ pub fn parse_allowance(word: Str) -> Allowance {
 
 pub fn parse_title(rest_of_line: Str) -> Title {
   Title.of(Text(unicode.trim(rest_of_line))) else fail Mistake.bad_title
+}
+
+fn parse_typed_title(rest_of_line: [u8]) -> Title {
+  parse_title(rest_of_line.utf8() else fail Mistake.title_not_utf8)
 }
 
 // Whether the rules let the player make this change.

@@ -62,6 +62,19 @@ test "a title has 1 to 40 characters, and no control characters" {
   }
 }
 
-test "no line makes the parser panic" (line: Text) {
+test "a title that isn't UTF-8 is refused as such, whatever else is wrong with it" {
+  line = concat([each("keep ", "mirror "), each("", "a\t", "x".repeat(41)), [0xe9], each("", " ")])
+  expect parse(line) fails :title_not_utf8
+}
+
+test "any other line that isn't UTF-8 has the mistake that it would with an unknown letter" {
+  expect parse(concat([each("", "keep", "mirror", "play "), [0xe9]])) fails :unknown
+  expect parse(concat([[0xe9], " keep Mine"])) fails :unknown
+  expect parse(concat(["throw 12 ", [0xe9]])) fails :bad_heading
+  expect parse(concat(["declare 7 ", [0xe9], " e"])) == parse("declare 7 \u{fffd} e")
+}
+
+test "no line makes the parser panic" (line: Text, bytes: List<u8>) {
   _ = parse(line) catch _ {}
+  _ = parse(concat([each("", "keep ", "mirror "), bytes])) catch _ {}
 }

@@ -53,7 +53,7 @@ pub fn Game.load(file: Path) -> Game {
 pub fn Game.opening(self) -> Text { "{pages.welcome}\n\n{@look()}" }
 
 // The reply has no newline at its end.
-pub fn Game.respond(edit self, line: Str) -> Text {
+pub fn Game.respond(edit self, line: [u8]) -> Text {
   claim if command.parse(line) returns order {
     is_obeyed(order, old self, self)
   } else {

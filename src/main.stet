@@ -10,7 +10,7 @@ claim never uses files except [files.read, game.Game.keep, game.Game.mirror]
 
 // The game gets each line exactly as it was typed.
 claim before game.Game.respond(_, line) {
-  last io.Reader.read_line returned some(typed) and line.bytes == typed
+  last io.Reader.read_line returned some(typed) and line == typed
 }
 
 // A time travel puzzle. Start it, and type help for its commands.
@@ -44,8 +44,8 @@ fn main() -> u8 {
   Console.print("{sitting.opening()}\n")
   while not sitting.is_over {
     bytes = input.read_line() catch e { return io.report(2, "catch-it: {e}") }
-    line = (bytes else break).utf8_lossy()
-    if not line.is_blank() { Console.print("{sitting.respond(line)}\n") }
+    line = bytes else break
+    if not line.utf8_lossy().is_blank() { Console.print("{sitting.respond(line)}\n") }
   }
 
   0

@@ -10,7 +10,6 @@ pub data Flaw { line_number: Int, title: Title?, message: Text }
 
 table Problem    | message: Str {
   no_title       | "A yard begins with its title, as in: title Short hop"
-  not_utf8       | "The title isn't UTF-8 text."
   repeated_title | "An earlier yard has this title."
   cut_short      | "The file ends before this yard does."
   bad_row        | `A picture has five rows of seven of . ~ # / \ T C W X Y Z, with spaces between.`
@@ -111,7 +110,7 @@ fn Reader.flaw(self, title: Title?, message: Str) -> Flaw {
 fn Reader.title(edit self) -> Title {
   line = @next()
   if line.first_word() != "title" { fail Problem.no_title }
-  if not line.is_utf8 { fail Problem.not_utf8 }
+  if not line.is_utf8 { fail Mistake.title_not_utf8 }
   command.parse_title(line.text["title".size..])
 }
 

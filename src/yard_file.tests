@@ -109,7 +109,7 @@ test "each mistake is reported at its line" {
   }
 
   expect flaw_in(concat([short_hop, "title ", [0xff]]))
-    == Flaw { line_number: 11, title: none, message: Problem.not_utf8.message }
+    == Flaw { line_number: 11, title: none, message: Mistake.title_not_utf8.message }
 }
 
 test "a yard whose solution loses is named" {
