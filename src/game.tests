@@ -256,6 +256,16 @@ test "a title is confirmed whole, however many bytes it takes" {
   expect game.respond("mirror {title}") == "Kept as yard 11: {title}"
 }
 
+test "a title that can't be seen is refused, wherever the player is" {
+  var game = Game()
+  _ = game.after(each(["yard 1"], ["yard 9"], ["build"]))
+  if each(false, true) { game.build_a_win() }
+  yards = game.respond("yards")
+  title = each("\u{200b}", "\u{feff}\u{ad} \u{2060}", "\u{3164}")
+  expect game.respond("{each("keep", "mirror")} {title}") == "Give a title that can be seen."
+  expect game.respond("yards") == yards
+}
+
 test "the solution wins after any sitting" (first_yard: u8, steps: List<Step>) {
   var game = Game()
   _ = game.obey(:yard(1 + first_yard % 10))
