@@ -22,6 +22,10 @@ pub type Edit = put(Square, Piece) | allow(Allowance)
 pub type Title = Text
   where 1 <= it.char_count() <= 40 and not it.has_controls() and it == unicode.trim(it)
 
+// A title that the player types has to show. One in a file may be blank.
+pub type VisibleTitle = Title
+  where it.chars.any(char => not char.is_space() and not unicode.is_default_ignorable(char))
+
 pub type Command =
   | change(Change)
   | alter(Edit)
@@ -34,8 +38,8 @@ pub type Command =
   | next
   | build
   | draft
-  | keep(Title)
-  | mirror(Title)
+  | keep(VisibleTitle)
+  | mirror(VisibleTitle)
   | rules
   | help
   | quit
@@ -163,7 +167,7 @@ pub fn parse_title(rest_of_line: Str) -> Title {
   Title.of(Text(unicode.trim(rest_of_line))) else fail Mistake.bad_title
 }
 
-fn parse_typed_title(rest_of_line: [u8]) -> Title {
+fn parse_typed_title(rest_of_line: [u8]) -> VisibleTitle {
   parse_title(rest_of_line.utf8() else fail Mistake.title_not_utf8)
 }
 

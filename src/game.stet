@@ -2,7 +2,7 @@
 import io
 import unicode/wrapping
 import ./calendar
-import ./command { Change, Command, Edit, Title }
+import ./command { Change, Command, Edit, VisibleTitle }
 import ./drawing
 import ./history
 import ./pages
@@ -195,7 +195,7 @@ fn Game.alter(edit self, change: Edit) -> Text {
   overview(plan)
 }
 
-fn Game.keep(edit self, title: Title) -> Text {
+fn Game.keep(edit self, title: VisibleTitle) -> Text {
   proved require @place is :draft
   claim is_obeyed(:keep(title), old self, self)
 
@@ -216,7 +216,7 @@ fn Game.keep(edit self, title: Title) -> Text {
   @add_own(puzzle)
 }
 
-fn Game.mirror(edit self, title: Title, at: Size) -> Text {
+fn Game.mirror(edit self, title: VisibleTitle, at: Size) -> Text {
   proved require @place == :yard(at)
   claim is_obeyed(:mirror(title), old self, self)
 
