@@ -46,7 +46,9 @@ solution, and its one hint gives the throw. You stay in the draft, and later edi
 what's kept. Keeping under exactly the title of one of your own yards replaces it, under its old
 number. The game's ten never change.
 
-A title is UTF-8 text of 1 to 40 characters, with no control characters.
+A title is UTF-8 text of 1 to 40 characters, with no control characters. One that you type can't be
+made only of Unicode's spaces and default-ignorable characters, such as the zero-width space. Those
+may stand beside any other, and stay in the title. A blank title that's already in a file loads.
 
 ### Mirror images
 `mirror Other side` keeps the yard that you're in, flipped from left to right, as one of your own.

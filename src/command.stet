@@ -65,6 +65,7 @@ pub table Mistake | message: Str {
   bad_allow       | "Give a number of deflectors from 0 to 9, as in: allow 2"
   title_not_utf8  | "The title isn't UTF-8 text."
   bad_title       | "Give a title of 1 to 40 characters, with no control characters."
+  blank_title     | "Give a title that can be seen."
 }
 
 pub fn parse(line: [u8]) -> Command {
@@ -168,7 +169,8 @@ pub fn parse_title(rest_of_line: Str) -> Title {
 }
 
 fn parse_typed_title(rest_of_line: [u8]) -> VisibleTitle {
-  parse_title(rest_of_line.utf8() else fail Mistake.title_not_utf8)
+  title = parse_title(rest_of_line.utf8() else fail Mistake.title_not_utf8)
+  VisibleTitle.of(title) else fail Mistake.blank_title
 }
 
 // Whether the rules let the player make this change.

@@ -62,6 +62,23 @@ test "a title has 1 to 40 characters, and no control characters" {
   }
 }
 
+test "a title needs one character that can be seen, and keeps the rest beside it" {
+  unseen = each("\u{200b}", "\u{ad}", "\u{34f}", "\u{115f}", "\u{202e}", "\u{fe0f}", "\u{e0fff}")
+  expect parse("keep {unseen}") fails :blank_title
+  expect parse("mirror {unseen} \u{3000}\u{2028}{unseen}") fails :blank_title
+
+  // The blank Braille pattern and a lone accent merely look blank.
+  for seen in ["a", "\u{fffd}", "\u{2800}", "\u{301}"] {
+    title = "{unseen} {seen}{unseen}"
+    expect parse("keep {title}") == :keep(title)
+  }
+}
+
+test "a blank title's length and control characters are refused first" {
+  expect parse("keep {"\u{200b}".repeat(40)}") fails :blank_title
+  expect parse("keep {each("\u{200b}".repeat(41), "\u{200b}\t\u{200b}")}") fails :bad_title
+}
+
 test "a title that isn't UTF-8 is refused as such, whatever else is wrong with it" {
   line = concat([each("keep ", "mirror "), each("", "a\t", "x".repeat(41)), [0xe9], each("", " ")])
   expect parse(line) fails :title_not_utf8
