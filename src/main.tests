@@ -386,3 +386,28 @@ test "the own yard that the player is in is replaced by its mirror image" with s
     expect_sitting("mirror_own_reload", "ann.yards")
   })
 }
+
+test "blank titles are refused, and other odd ones come back as they were typed" with scenarios {
+  with_game(() => {
+    expect_sitting("blank_titles", "")
+    expect_sitting("odd_titles", "my.yards")
+    expect_sitting("odd_titles_reload", "my.yards")
+  })
+}
+
+test "a blank title that's already in a file loads, and survives later saves" with scenarios {
+  with_game(() => {
+    write_file("old.yards", sitting_file("old_titles.yards"))
+    expect_sitting("old_titles", "old.yards")
+    expect_sitting("old_titles_reload", "old.yards")
+  })
+}
+
+test "a sitting replaces its own yards again and again, however the file spelled them"
+    with scenarios {
+  with_game(() => {
+    write_file("ann.yards", sitting_file("untidy.yards"))
+    expect_sitting("untidy", "ann.yards")
+    expect_sitting("untidy_reload", "ann.yards")
+  })
+}

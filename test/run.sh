@@ -38,6 +38,15 @@ expect_count 1 'REJECTED. The earliest contradiction is on'
 expect_count 2 "I don't know that one."
 expect_count 1 'See you last Tuesday.'
 
+# A huge title is refused, and for its encoding first.
+for last in 'x' '\351'; do
+  printf 'mirror '
+  head -c 5000000 /dev/zero | tr '\0' x
+  printf "$last\n"
+done | "$PROGRAM" > out
+expect_count 1 'Give a title of 1 to 40 characters'
+expect_count 1 "The title isn't UTF-8 text."
+
 # A reply arrives while the input is still open.
 mkfifo commands replies
 "$PROGRAM" < commands > replies &
@@ -66,6 +75,20 @@ expect_count 1 'Kept as yard 11: Hop 1'
 cp many.yards out
 expect_count 1 '# . . . C W T'
 expect_count 19999 'T W C . . . #'
+
+# A sitting has loaded that collection when another replaces its last yard, so it's refused.
+"$PROGRAM" many.yards < commands > replies &
+exec 3> commands 4< replies
+read -r _ <&4
+echo 'mirror One more' | "$PROGRAM" many.yards > out
+expect_count 1 'Kept as yard 20011: One more'
+cp many.yards before.yards
+printf 'yard 2\nmirror One more\n' >&3
+exec 3>&-
+cat <&4 > out
+wait $!
+expect_count 1 'Not kept, because the file now has a different yard with that title.'
+cmp many.yards before.yards
 
 # The fullest draft there is: four hoops that send back, and every arrival at each.
 {

@@ -1,0 +1,75 @@
+CATCH IT LAST TUESDAY
+Get the ball to the catcher, in a history that agrees with itself.
+Type help for the commands, and rules for the laws of time travel.
+
+Yard 1 of 10: Last Tuesday
+Your friend came round for a game of catch last Tuesday, and you were out.
+Luckily, there's a hoop. To see what goes wrong, type throw 12 east, and then
+play.
+
+     a b c d e f g     T  you, who can throw on Fri 12, Sat 13 or Sun 14
+  1  . . . . . . .     C  the catcher, who is only here on Tue 9
+  2  . . . . . . .     X  a hoop, 7 days back
+  3  . T . X . C .
+  4  . . . . . . .
+  5  . . . . . . .
+
+Throw:      not chosen
+Declared:   nothing
+
+Give a title that can be seen.
+
+Give a title that can be seen.
+
+Give a title that can be seen.
+
+Give a title of 1 to 40 characters, with no control characters.
+
+Give a title that can be seen.
+
+Yard 9 of 10: Two-way traffic
+Two balls, one track, and only one of them is yours.
+
+     a b c d e f g     T  you, who can throw on Fri 12, Sat 13 or Sun 14
+  1  ~ ~ . . . . .     C  the catcher, who is only here on Tue 9
+  2  . T . . . \ .     X  a hoop, 10 days back
+  3  . . . . . C .     /\ deflectors
+  4  . . \ . X . .     ~  water
+  5  . . . . . . .
+
+Throw:      not chosen
+Deflectors: 1 in hand
+Declared:   nothing
+
+Give a title that can be seen.
+
+Not kept, because knocks still turn right, so the flipped solution loses.
+
+Draft
+
+     a b c d e f g     T  you, who can throw on Fri 12, Sat 13 or Sun 14
+  1  ~ ~ . . . . .     C  the catcher, who is only here on Tue 9
+  2  . T . . . \ .     X  a hoop, 10 days back
+  3  . . . . . C .     /\ deflectors
+  4  . . \ . X . .     ~  water
+  5  . . . . . . .
+
+Throw:      not chosen
+Deflectors: 1 in hand
+Declared:   nothing
+
+Give a title that can be seen.
+
+Give a title that can be seen.
+
+   1  Last Tuesday
+   2  Round the pond
+   3  Too far back
+   4  Twice through
+   5  The grandfather paradox
+   6  A glancing blow
+   7  Bank shot
+   8  The ball from nowhere
+   9  Two-way traffic
+  10  Three's a crowd
+

@@ -1,0 +1,3 @@
+yards
+yard 11
+yard 12

@@ -1,0 +1,6 @@
+yard 11
+mirror ​
+mirror Seen
+yard 12
+mirror Caf�
+yards

@@ -1,0 +1,6 @@
+yard 11
+solution
+next
+solution
+next
+solution

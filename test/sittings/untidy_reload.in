@@ -1,0 +1,4 @@
+yard 11
+yard 12
+mirror Mine
+look
