@@ -1,11 +1,11 @@
 # Notes
 
 ## Open questions
-- Should a yard whose flipped solution loses still have a mirror image? Copies that meet turn to
-  their own right, in a mirror image too, so a solution that relies on a knock can lose when it's
-  flipped, as those of yards 9 and 10 do. The ticket for `mirror` doesn't mention this, and keeping
-  such a yard would break rule 4, so for now it's refused. Allowing it would take yards in which
-  knocks turn left, and a way to say so in the file, or else a search for another solution.
+- May the game lock the file's folder, or keep a lock file there? A save that fails at its last step
+  is undone in a turn of its own, and another sitting can save in between. If it saves the very same
+  yard under the same title, the undo takes that yard out although it was confirmed, against rule 7.
+  If it saves any other, the refused yard stays in the file. One lock around the save and its undo
+  would stop both, but package.stet lets the game edit only the file itself.
 
 ## Rules that must always hold
 1. I win exactly when the catcher gets the ball in a history that agrees with itself.
@@ -61,7 +61,8 @@
   on one day are in the order of contradictions.
 - `mirror` is refused if the flipped solution doesn't win. A knock alone is no reason to refuse
   it, so yards 6 to 8 have mirror images, though their copies take each other's paths there.
-- A bad title is refused as such wherever you are, so that comes before `mirror`'s other refusals.
+- A bad title is refused as such wherever you are, before any other refusal. Its encoding is checked
+  first, then its length and control characters, and then that it can be seen.
 
 ### The file
 - `mirror` saves just as `keep` does, so all that's said of `keep` here goes for it too. It flips
@@ -69,6 +70,8 @@
 - `keep` reads the file again, and adds or replaces just its own title there. So what another
   sitting or an editor has done to the other yards stays, and shows at the next start, when the
   numbers may differ. If the file has gone bad meanwhile, `keep` is refused.
+- The refusal for a different yard with that title comes after the others. Nothing is written then,
+  so a fault that only a write would show, such as a full disk, goes unreported.
 - `keep` writes the whole file in the game's own spacing and order of lines. It makes no folders.
 - If the disk fails so that a save can be neither finished nor undone, `keep` is refused, and says
   that the yard may be in the file even so. A refused `keep` doesn't change the exit code.

@@ -49,6 +49,8 @@ number. The game's ten never change.
 A title is UTF-8 text of 1 to 40 characters, with no control characters. One that you type can't be
 made only of Unicode's spaces and default-ignorable characters, such as the zero-width space. Those
 may stand beside any other, and stay in the title. A blank title that's already in a file loads.
+Titles are the same only if their code points are, so the two Unicode spellings of "Café" name two
+yards. Other titles that merely look blank or alike are allowed.
 
 ### Mirror images
 `mirror Other side` keeps the yard that you're in, flipped from left to right, as one of your own.
@@ -60,8 +62,8 @@ won the original.
 The title, the number, the hint and the saving are as for `keep`. You stay where you are, even if
 that's the yard that's replaced, and any draft is left as it was.
 
-Copies that meet still turn to their own right, so a solution that relies on a knock can lose when
-it's flipped. Then `mirror` is refused. Of the game's ten, that's so for yards 9 and 10.
+Knocks always turn right, so a solution that relies on one can lose when it's flipped. Such a yard
+has no mirror image, and `mirror` is refused. Of the game's ten, that's so for yards 9 and 10.
 
 ### The file
     tmp/main my.yards
@@ -75,7 +77,9 @@ plans and the draft are never saved.
 Another sitting or an editor may change the file while you play. A save is refused if the file's
 yard of that title is neither the one that your sitting has under it, nor the one being saved. Yards
 differ if their picture, hoops, number of deflectors or solution do, however the file spells them.
-You can choose another title, or start the game afresh, see that yard and replace it.
+You can choose another title, or start the game afresh, see that yard and replace it. A yard that
+you take out of the file during a sitting, or delete with the file, isn't put back by saving
+another.
 
 The file is plain text, which you can edit, join to others and send. Blank lines are ignored. Each
 yard is a title, five rows of picture with one `T` and one `C`, a line for each hoop, the number of
@@ -101,9 +105,9 @@ the line and the yard's title where there is one, and exits with 1.
 ## What's proved
 These hold for every yard and every plan, unless the program panics, which no test has seen it do.
 
-They share two gaps, which are only tested. One is reading what you type as a command or a title.
-The other is the file: that a save goes to the file you named, that it writes the yard rightly and
-leaves the others there alone, and that they all load again. So the rules for keeping and mirroring
+They share two gaps, which are only tested. One is telling which command you typed, and which
+titles to refuse. The other is the file: that a save goes to the file you named, that it reads and
+writes the yards' text rightly, and that they all load again. So the rules for keeping and mirroring
 are about the yards in a sitting, which is one run of the game.
 
 - **The days.** Each ball that's still in play rolls exactly once a day, up to day 28. The throw and
@@ -147,6 +151,12 @@ are about the yards in a sitting, which is one run of the game.
   deflectors are the same. It joins the sitting as a kept draft does. Your place and the draft stay
   as they were. Flipping a picture and its moves twice gives them back. That the new yard's solution
   is those flipped moves is only tested, and so is what a second `mirror` gives.
+- **Titles.** The game gets each line's bytes as they were read. If it takes a line as `keep` or
+  `mirror`, the rest of that line is UTF-8, and the title is exactly that text, trimmed.
+- **Other yards in the file.** The list of yards that a save writes out has each one that it has
+  just read, unchanged and in its place. The only one that it may replace has the title being saved,
+  and is the same as one of this sitting's own. That a save is refused no more often than it should
+  be, that sittings take turns, and undoing a save that failed are only tested.
 - **A sitting.** A yard becomes won exactly when you `play` it and win, and then it stays won. Its
   plan changes only when you make an accepted change in that yard. The exception to both is a yard
   that `keep` or `mirror` replaces, which starts afresh. `build` copies the current yard and plan
@@ -159,6 +169,9 @@ on this. The ten yards are made when the program is built, so a picture that bre
 
 Each time that a yard is kept, mirrored or loaded, the lines of its solution are read by the game's
 parser and played from an empty plan. A sitting can't hold a yard unless they win.
+
+Each title that's typed is checked for a character that can be seen. `keep` and `mirror` can't be
+given one that has none.
 
 ## What's only tested
 - Turning a picture into a yard, a typed line into a command, and a day into its name.
@@ -179,6 +192,11 @@ parser and played from an empty plan. A sitting can't hold a yard unless they wi
   are compared with the model's flip.
 - The file: that a kept yard comes back the same, on over a thousand random yards, and that each
   kind of mistake is refused at its line, on examples.
-- Saving: a failure at each step, a kill, a power cut, and four sittings that keep or mirror at
-  once, on a simulated machine.
+- Saving: a failure at each step, a kill, a power cut, four sittings that keep or mirror at once,
+  two that want one title, and one that saves while another's save is undone, on a simulated
+  machine.
+- Which saves are refused for a different yard in the file. Three sittings and an editor take 1,500
+  random turns, and each save's outcome and the file's bytes are compared with a model's.
+- That a title comes back from the file as it was typed, or is refused if it isn't UTF-8, on 300
+  random ones. Which titles count as blank, on examples.
 - The other replies, moving between yards, and reading and printing lines, on examples.

@@ -7,7 +7,7 @@ import ./yard_file
 // A save failed at its very end, and then the old file couldn't be put back.
 pub data NotUndone {}
 
-// The file has a yard of that title which the sitting has never seen.
+// The file has a yard of that title which is neither the sitting's nor the one being saved.
 pub data TitleTaken {}
 
 pub fn load(file: Path) -> List<Winnable> {
