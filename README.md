@@ -69,10 +69,8 @@ has no mirror image, and `mirror` is refused. Of the game's ten, that's so for y
     tmp/main my.yards
 
 This loads your own yards from my.yards, in order, and saves each `keep` or `mirror` there before
-confirming it. A missing file is made at the first save. If a yard can't be saved it's refused, and
-the file is as it was. (If a disk fails so that the save can be neither finished nor undone, the
-refusal says that the yard may be in the file.) With no file, your yards last for the sitting. Wins,
-plans and the draft are never saved.
+confirming it. A missing file is made at the first save. With no file, your yards last for the
+sitting. Wins, plans and the draft are never saved.
 
 Another sitting or an editor may change the file while you play. A save is refused if the file's
 yard of that title is neither the one that your sitting has under it, nor the one being saved. Yards
@@ -101,6 +99,16 @@ deflectors, and the solution:
 If the file can't be read, breaks this form or the limits above, repeats a title or has a solution
 that doesn't win, the game doesn't start. It leaves the file alone, says why on standard error, with
 the line and the yard's title where there is one, and exits with 1.
+
+### If a save fails
+A yard that can't be saved is refused, and the file is left or put back as it was. There are two
+limits to that.
+
+- If a disk fails so that the save can be neither finished nor undone, the refusal says that the
+  yard may be in the file.
+- If a save fails at its last step, and another sitting saves before it's undone, then the refused
+  yard may stay in the file, or the other sitting's identical yard may go from it. The game holds no
+  lock from a save to its undoing.
 
 ## What's proved
 These hold for every yard and every plan, unless the program panics, which no test has seen it do.
