@@ -9,7 +9,7 @@ import server/scenarios {
 }
 import ./yard_file { both, short_hop }
 
-fn with_game(scene: fn()) { scenarios.run(main, autostart: false, scene) }
+pub fn with_game(scene: fn()) { scenarios.run(main, autostart: false, scene) }
 
 test "each line gets a reply, and quit stops reading" with scenarios {
   with_game(() => {
@@ -301,113 +301,5 @@ test "whatever bytes are typed as a title, a yard gets exactly those, trimmed, o
     expect output.lines().filter(line => not line.is_empty()).last_items(300)
       == replies.map(reply => reply[..])
     expect yard_file.read(read_file("my.yards") else "").map(each => each.title) == titles
-  })
-}
-
-// Each NAME.in is what's typed, and NAME.out is all that's printed.
-const sittings = embed "../test/sittings/"
-
-fn sitting_file(name: Str) -> Text {
-  (_, contents) = sittings.first_where(file => file.0 == name) else panic("no such sitting")
-  contents.utf8_lossy()
-}
-
-fn expect_sitting(name: Str, arguments: Str) {
-  expect run_command(arguments, input: sitting_file("{name}.in"))
-    == CommandResult { stdout: sitting_file("{name}.out") }
-}
-
-test "a yard is built and kept, and then played in the next sitting" with scenarios {
-  with_game(() => {
-    expect_sitting("build", "my.yards")
-    expect_sitting("reload", "my.yards")
-  })
-}
-
-test "edits and refusals have the owner's wording" with scenarios {
-  with_game(() => expect_sitting(each("edits", "refusals"), ""))
-}
-
-test "a loaded yard is replaced, and the others come back with it" with scenarios {
-  with_game(() => {
-    write_file("ann.yards", both)
-    expect_sitting("replace", "ann.yards")
-    expect_sitting("replaced", "ann.yards")
-  })
-}
-
-test "a bad file's message has the title of a yard that loses, or else the line" with scenarios {
-  with_game(() => {
-    wishful = both.replace("There and back", "Wishful").replace("throw 14", "throw 13")
-    wide = both.replace(". . . . . . .\n. . . . . . .\nT W", ". . . . . . . .\n. . . . . . .\nT W")
-    for (text, mention) in [(wishful, "Wishful"), (wide, "line 4")] {
-      write_file("bad.yards", text)
-      result = run_command("bad.yards", input: "yards\n")
-      expect result.exit_code == 1 and result.stdout == "" and result.stderr.contains(mention)
-    }
-  })
-}
-
-test "mirror and its refusals have the owner's wording" with scenarios {
-  with_game(() => {
-    expect_sitting("mirror", "")
-    expect_sitting("mirror_refusals", "")
-    expect_sitting("mirror_unsaved", "no/such/folder.yards")
-  })
-}
-
-test "a mirror image is saved, and mirrors back in the next sitting" with scenarios {
-  with_game(() => {
-    expect_sitting("mirror_plan", "my.yards")
-    expect_sitting("mirror_again", "my.yards")
-  })
-}
-
-const zigzag = `
-  title Zigzag
-  T . . . . . .
-  . . X . C . .
-  . . \ . . . ~
-  . . . . . . .
-  # . . . . Y .
-  hoop X -10
-  hoop Y 3
-  allow 3
-  place c1 \
-  place e3 /
-  throw 12 east
-  declare 5 X south
-  `
-
-test "the own yard that the player is in is replaced by its mirror image" with scenarios {
-  with_game(() => {
-    write_file("ann.yards", zigzag)
-    expect_sitting("mirror_own", "ann.yards")
-    expect_sitting("mirror_own_reload", "ann.yards")
-  })
-}
-
-test "blank titles are refused, and other odd ones come back as they were typed" with scenarios {
-  with_game(() => {
-    expect_sitting("blank_titles", "")
-    expect_sitting("odd_titles", "my.yards")
-    expect_sitting("odd_titles_reload", "my.yards")
-  })
-}
-
-test "a blank title that's already in a file loads, and survives later saves" with scenarios {
-  with_game(() => {
-    write_file("old.yards", sitting_file("old_titles.yards"))
-    expect_sitting("old_titles", "old.yards")
-    expect_sitting("old_titles_reload", "old.yards")
-  })
-}
-
-test "a sitting replaces its own yards again and again, however the file spelled them"
-    with scenarios {
-  with_game(() => {
-    write_file("ann.yards", sitting_file("untidy.yards"))
-    expect_sitting("untidy", "ann.yards")
-    expect_sitting("untidy_reload", "ann.yards")
   })
 }

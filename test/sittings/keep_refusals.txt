@@ -1,3 +1,4 @@
+=== run
 CATCH IT LAST TUESDAY
 Get the ball to the catcher, in a history that agrees with itself.
 Type help for the commands, and rules for the laws of time travel.
@@ -17,16 +18,21 @@ play.
 Throw:      not chosen
 Declared:   nothing
 
+>>> draft
 There's no draft yet. Type build to start one.
 
+>>> put c4 #
 That only works in the draft. Type build or draft.
 
+>>> throw 12 east
 Throw:      Fri 12, east
 Declared:   nothing
 
+>>> declare 7 X east
 Throw:      Fri 12, east
 Declared:   Sun 7, hoop X heading east
 
+>>> build
 Draft
 
      a b c d e f g     T  you, who can throw on Fri 12, Sat 13 or Sun 14
@@ -39,8 +45,10 @@ Draft
 Throw:      Fri 12, east
 Declared:   Sun 7, hoop X heading east
 
+>>> hint
 That doesn't work in the draft.
 
+>>> put e3 ~
      a b c d e f g     T  you, who can throw on Fri 12, Sat 13 or Sun 14
   1  . . . . . . .     C  the catcher, who is only here on Tue 9
   2  . . . . . . .     X  a hoop, 7 days back
@@ -51,8 +59,10 @@ That doesn't work in the draft.
 Throw:      Fri 12, east
 Declared:   Sun 7, hoop X heading east
 
+>>> keep Wet
 Only a draft whose plan wins can be kept.
 
+>>> put e3 .
      a b c d e f g     T  you, who can throw on Fri 12, Sat 13 or Sun 14
   1  . . . . . . .     C  the catcher, who is only here on Tue 9
   2  . . . . . . .     X  a hoop, 7 days back
@@ -63,6 +73,7 @@ Only a draft whose plan wins can be kept.
 Throw:      Fri 12, east
 Declared:   Sun 7, hoop X heading east
 
+>>> put a5 #
      a b c d e f g     T  you, who can throw on Fri 12, Sat 13 or Sun 14
   1  . . . . . . .     C  the catcher, who is only here on Tue 9
   2  . . . . . . .     X  a hoop, 7 days back
@@ -73,8 +84,10 @@ Declared:   Sun 7, hoop X heading east
 Throw:      Fri 12, east
 Declared:   Sun 7, hoop X heading east
 
+>>> keep Dry
 Kept as yard 11: Dry
 
+>>> put e3 #
      a b c d e f g     T  you, who can throw on Fri 12, Sat 13 or Sun 14
   1  . . . . . . .     C  the catcher, who is only here on Tue 9
   2  . . . . . . .     X  a hoop, 7 days back
@@ -85,8 +98,10 @@ Kept as yard 11: Dry
 Throw:      Fri 12, east
 Declared:   Sun 7, hoop X heading east
 
+>>> keep Dry
 Only a draft whose plan wins can be kept.
 
+>>> yard 11
 Yard 11 of 11: Dry
 
      a b c d e f g     T  you, who can throw on Fri 12, Sat 13 or Sun 14
@@ -99,8 +114,10 @@ Yard 11 of 11: Dry
 Throw:      not chosen
 Declared:   nothing
 
+>>> keep Dry
 That only works in the draft. Type build or draft.
 
+>>> yards
    1  Last Tuesday
    2  Round the pond
    3  Too far back

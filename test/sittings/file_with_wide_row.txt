@@ -1,7 +1,8 @@
-title ​
+=== file wide.yards
+title Short hop
 . . . . . . .
 . . . . . . .
-. . . . . . .
+. . . . . . . .
 . . . . . . .
 T W C . . . #
 hoop W -5
@@ -9,7 +10,7 @@ allow 0
 throw 12 east
 declare 8 W east
 
-title Caf�
+title There and back
 . . . . . . .
 . . . . . C .
 T . Z . Y . .
@@ -21,3 +22,6 @@ allow 2
 place f3 /
 throw 14 east
 declare 4 Z east
+=== run wide.yards
+>>> yards
+!!! catch-it: wide.yards: line 4 (Short hop): A picture has five rows of seven of . ~ # / \ T C W X Y Z, with spaces between.

@@ -1,3 +1,4 @@
+=== run
 CATCH IT LAST TUESDAY
 Get the ball to the catcher, in a history that agrees with itself.
 Type help for the commands, and rules for the laws of time travel.
@@ -17,16 +18,22 @@ play.
 Throw:      not chosen
 Declared:   nothing
 
+>>> mirror ​
 Give a title that can be seen.
 
+>>> mirror ﻿­ ⁠
 Give a title that can be seen.
 
+>>> mirror ㅤ
 Give a title that can be seen.
 
+>>> mirror ​​​​​​​​​​​​​​​​​​​​​​​​​​​​​​​​​​​​​​​​​
 Give a title of 1 to 40 characters, with no control characters.
 
+>>> keep ​
 Give a title that can be seen.
 
+>>> yard 9
 Yard 9 of 10: Two-way traffic
 Two balls, one track, and only one of them is yours.
 
@@ -41,10 +48,13 @@ Throw:      not chosen
 Deflectors: 1 in hand
 Declared:   nothing
 
+>>> mirror ‍
 Give a title that can be seen.
 
+>>> mirror Other way
 Not kept, because knocks still turn right, so the flipped solution loses.
 
+>>> build
 Draft
 
      a b c d e f g     T  you, who can throw on Fri 12, Sat 13 or Sun 14
@@ -58,10 +68,13 @@ Throw:      not chosen
 Deflectors: 1 in hand
 Declared:   nothing
 
+>>> mirror ​
 Give a title that can be seen.
 
+>>> keep ​
 Give a title that can be seen.
 
+>>> yards
    1  Last Tuesday
    2  Round the pond
    3  Too far back

@@ -1,3 +1,4 @@
+=== run
 CATCH IT LAST TUESDAY
 Get the ball to the catcher, in a history that agrees with itself.
 Type help for the commands, and rules for the laws of time travel.
@@ -17,6 +18,7 @@ play.
 Throw:      not chosen
 Declared:   nothing
 
+>>> yard 3
 Yard 3 of 10: Too far back
 One hoop overshoots, and the other goes the wrong way. A ball that's sent
 forward comes out by itself, so you needn't declare it.
@@ -32,6 +34,7 @@ Throw:      not chosen
 Deflectors: 2 in hand
 Declared:   nothing
 
+>>> place f1 \
      a b c d e f g     T  you, who can throw on Fri 12, Sat 13 or Sun 14
   1  . . T . Y \ .     C  the catcher, who is only here on Tue 9
   2  . . . . . . .     X  a hoop, 14 days back
@@ -43,10 +46,12 @@ Throw:      not chosen
 Deflectors: f1 \, 1 in hand
 Declared:   nothing
 
+>>> declare 5 X south
 Throw:      not chosen
 Deflectors: f1 \, 1 in hand
 Declared:   Fri 5, hoop X heading south
 
+>>> build
 Draft
 
      a b c d e f g     T  you, who can throw on Fri 12, Sat 13 or Sun 14
@@ -60,14 +65,19 @@ Throw:      not chosen
 Deflectors: f1 \, 1 in hand
 Declared:   Fri 5, hoop X heading south
 
+>>> put f1 #
 That square holds you, the catcher or one of your deflectors.
 
+>>> put c1 ~
 That square holds you, the catcher or one of your deflectors.
 
+>>> put d5 T
 That square holds you, the catcher or one of your deflectors.
 
+>>> allow 0
 Remove some of your deflectors first.
 
+>>> put g2 x -1
      a b c d e f g     T  you, who can throw on Fri 12, Sat 13 or Sun 14
   1  . . T . Y \ .     C  the catcher, who is only here on Tue 9
   2  . . . . . . X     X  a hoop, 1 day back
@@ -79,6 +89,7 @@ Throw:      not chosen
 Deflectors: f1 \, 1 in hand
 Declared:   Fri 5, hoop X heading south
 
+>>> put a1 W -28
      a b c d e f g     T  you, who can throw on Fri 12, Sat 13 or Sun 14
   1  W . T . Y \ .     C  the catcher, who is only here on Tue 9
   2  . . . . . . X     W  a hoop, 28 days back
@@ -91,11 +102,13 @@ Throw:      not chosen
 Deflectors: f1 \, 1 in hand
 Declared:   Fri 5, hoop X heading south
 
+>>> declare 2 W east
 Throw:      not chosen
 Deflectors: f1 \, 1 in hand
 Declared:   Tue 2, hoop W heading east
             Fri 5, hoop X heading south
 
+>>> put g2 X 3
      a b c d e f g     T  you, who can throw on Fri 12, Sat 13 or Sun 14
   1  W . T . Y \ .     C  the catcher, who is only here on Tue 9
   2  . . . . . . X     W  a hoop, 28 days back
@@ -108,6 +121,7 @@ Throw:      not chosen
 Deflectors: f1 \, 1 in hand
 Declared:   Tue 2, hoop W heading east
 
+>>> put a1 /
      a b c d e f g     T  you, who can throw on Fri 12, Sat 13 or Sun 14
   1  / . T . Y \ .     C  the catcher, who is only here on Tue 9
   2  . . . . . . X     X  a hoop, 3 days forward
@@ -119,6 +133,7 @@ Throw:      not chosen
 Deflectors: f1 \, 1 in hand
 Declared:   nothing
 
+>>> yard 3
 Yard 3 of 10: Too far back
 One hoop overshoots, and the other goes the wrong way. A ball that's sent
 forward comes out by itself, so you needn't declare it.
@@ -134,6 +149,7 @@ Throw:      not chosen
 Deflectors: f1 \, 1 in hand
 Declared:   Fri 5, hoop X heading south
 
+>>> draft
 Draft
 
      a b c d e f g     T  you, who can throw on Fri 12, Sat 13 or Sun 14

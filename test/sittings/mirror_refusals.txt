@@ -1,3 +1,4 @@
+=== run
 CATCH IT LAST TUESDAY
 Get the ball to the catcher, in a history that agrees with itself.
 Type help for the commands, and rules for the laws of time travel.
@@ -17,9 +18,30 @@ play.
 Throw:      not chosen
 Declared:   nothing
 
-Not kept, because the file can't be saved: no such file or folder.
+>>> mirror
+Give a title of 1 to 40 characters, with no control characters.
 
->  1  Last Tuesday
+>>> mirror xxxxxxxxxxxxxxxxxxxxxxxxxxxxxxxxxxxxxxxxx
+Give a title of 1 to 40 characters, with no control characters.
+
+>>> build
+Draft
+
+     a b c d e f g     T  you, who can throw on Fri 12, Sat 13 or Sun 14
+  1  . . . . . . .     C  the catcher, who is only here on Tue 9
+  2  . . . . . . .     X  a hoop, 7 days back
+  3  . T . X . C .
+  4  . . . . . . .
+  5  . . . . . . .
+
+Throw:      not chosen
+Declared:   nothing
+
+>>> mirror Sketch
+That doesn't work in the draft.
+
+>>> yards
+   1  Last Tuesday
    2  Round the pond
    3  Too far back
    4  Twice through

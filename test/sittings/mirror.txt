@@ -1,3 +1,4 @@
+=== run
 CATCH IT LAST TUESDAY
 Get the ball to the catcher, in a history that agrees with itself.
 Type help for the commands, and rules for the laws of time travel.
@@ -17,6 +18,7 @@ play.
 Throw:      not chosen
 Declared:   nothing
 
+>>> yard 2
 Yard 2 of 10: Round the pond
 The ball can't swim. You have one deflector, and place c4 / would set it on
 c4.
@@ -32,8 +34,10 @@ Throw:      not chosen
 Deflectors: 1 in hand
 Declared:   nothing
 
+>>> mirror   Round the Other Side 
 Kept as yard 11: Round the Other Side
 
+>>> yards
    1  Last Tuesday
 >  2  Round the pond
    3  Too far back
@@ -46,6 +50,7 @@ Kept as yard 11: Round the Other Side
   10  Three's a crowd
   11  Round the Other Side
 
+>>> yard 11
 Yard 11 of 11: Round the Other Side
 
      a b c d e f g     T  you, who can throw on Fri 12, Sat 13 or Sun 14
@@ -59,14 +64,17 @@ Throw:      not chosen
 Deflectors: 1 in hand
 Declared:   nothing
 
+>>> hint
 Hint 1 of 1: Throw west on Sat 13.
 
+>>> solution
   clear
   place b4 \
   throw 13 west
   declare 3 X west
   play
 
+>>> place b4 \
      a b c d e f g     T  you, who can throw on Fri 12, Sat 13 or Sun 14
   1  . C . . . . .     C  the catcher, who is only here on Tue 9
   2  . . . ~ ~ . .     X  a hoop, 12 days back
@@ -78,14 +86,17 @@ Throw:      not chosen
 Deflectors: b4 \, 0 in hand
 Declared:   nothing
 
+>>> throw 13 west
 Throw:      Sat 13, west
 Deflectors: b4 \, 0 in hand
 Declared:   nothing
 
+>>> declare 3 X west
 Throw:      Sat 13, west
 Deflectors: b4 \, 0 in hand
 Declared:   Wed 3, hoop X heading west
 
+>>> play
 Wed 3           Thu 4           Fri 5           Sat 6           Sun 7
 . C . . . . .   . C . . . . .   . C . . . . .   . C . . . . .   . C . . . . .
 . . . ~ ~ . .   . . . ~ ~ . .   . . . ~ ~ . .   . . . ~ ~ . .   . . . ~ ~ . .

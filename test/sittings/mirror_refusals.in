@@ -1,5 +1,0 @@
-mirror
-mirror xxxxxxxxxxxxxxxxxxxxxxxxxxxxxxxxxxxxxxxxx
-build
-mirror Sketch
-yards

@@ -1,2 +1,0 @@
-mirror Lost
-yards

@@ -1,3 +1,0 @@
-yards
-yard 11
-yard 12

@@ -1,6 +1,0 @@
-yard 11
-mirror ​
-mirror Seen
-yard 12
-mirror Caf�
-yards

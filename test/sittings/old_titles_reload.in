@@ -1,6 +1,0 @@
-yard 11
-solution
-next
-solution
-next
-solution

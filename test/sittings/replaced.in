@@ -1,5 +1,0 @@
-yards
-yard 11
-solution
-next
-solution

@@ -1,69 +1,0 @@
-CATCH IT LAST TUESDAY
-Get the ball to the catcher, in a history that agrees with itself.
-Type help for the commands, and rules for the laws of time travel.
-
-Yard 1 of 13: Last Tuesday
-Your friend came round for a game of catch last Tuesday, and you were out.
-Luckily, there's a hoop. To see what goes wrong, type throw 12 east, and then
-play.
-
-     a b c d e f g     T  you, who can throw on Fri 12, Sat 13 or Sun 14
-  1  . . . . . . .     C  the catcher, who is only here on Tue 9
-  2  . . . . . . .     X  a hoop, 7 days back
-  3  . T . X . C .
-  4  . . . . . . .
-  5  . . . . . . .
-
-Throw:      not chosen
-Declared:   nothing
-
->  1  Last Tuesday
-   2  Round the pond
-   3  Too far back
-   4  Twice through
-   5  The grandfather paradox
-   6  A glancing blow
-   7  Bank shot
-   8  The ball from nowhere
-   9  Two-way traffic
-  10  Three's a crowd
-  11  Short hop
-  12  There and back
-  13  short hop
-
-Yard 11 of 13: Short hop
-
-     a b c d e f g     T  you, who can throw on Fri 12, Sat 13 or Sun 14
-  1  . . . . . . .     C  the catcher, who is only here on Tue 9
-  2  . . . . . . .     W  a hoop, 6 days back
-  3  . . . . . . .     #  a post
-  4  . . . . . . .
-  5  T W C . . . #
-
-Throw:      not chosen
-Declared:   nothing
-
-  clear
-  throw 13 east
-  declare 8 W east
-  play
-
-Yard 12 of 13: There and back
-
-     a b c d e f g     T  you, who can throw on Fri 12, Sat 13 or Sun 14
-  1  . . . . . . .     C  the catcher, who is only here on Tue 9
-  2  . . . . . C .     Y  a hoop, 1 day forward
-  3  T . Z . Y . .     Z  a hoop, 12 days back
-  4  . . . . . . .
-  5  . . . . . . .
-
-Throw:      not chosen
-Deflectors: 2 in hand
-Declared:   nothing
-
-  clear
-  place f3 /
-  throw 14 east
-  declare 4 Z east
-  play
-

@@ -1,4 +1,0 @@
-yard 11
-yard 12
-mirror Mine
-look
