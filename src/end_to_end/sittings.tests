@@ -44,6 +44,18 @@ fn expect_run(arguments: Str, body: Str) {
   expect run_command(arguments, input: input) == expected
 }
 
+test "help, the rules and the hints are shown, and quit ends the sitting" with scenarios {
+  replay("help_and_hints")
+}
+
+test "rejected histories, the calendar's ends and knocks have the owner's wording" with scenarios {
+  replay(each("rejected_histories", "calendar_ends", "knocks"))
+}
+
+test "refused moves and typing mistakes have the owner's wording" with scenarios {
+  replay(each("plan_refusals", "typing_mistakes"))
+}
+
 test "a yard is built and kept, and then played in the next sitting" with scenarios {
   replay("build_then_play")
 }
@@ -60,12 +72,20 @@ test "a bad file's message has the title of a yard that loses, or else the line"
   replay(each("file_with_losing_yard", "file_with_wide_row"))
 }
 
+test "joined files that repeat a title are refused" with scenarios {
+  replay("file_with_repeated_title")
+}
+
 test "mirror and its refusals have the owner's wording" with scenarios {
   replay(each("mirror", "mirror_refusals", "mirror_unsaved"))
 }
 
 test "a mirror image is saved, and mirrors back in the next sitting" with scenarios {
   replay("mirror_then_back")
+}
+
+test "a yard with a knock is mirrored only if its flipped solution wins" with scenarios {
+  replay("mirror_knocks")
 }
 
 test "the own yard that the player is in is replaced by its mirror image" with scenarios {
