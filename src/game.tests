@@ -2,6 +2,7 @@ import random
 import ./grid
 import ./model { Outcome, World }
 import ./narrator
+import ./play_reply { PlayReply }
 import ./sketch
 
 // Returns the reply to the last line.
@@ -276,68 +277,49 @@ test "the solution wins after any sitting" (first_yard: u8, steps: List<Step>) {
   expect game.follow_solution().contains("YOU WIN!")
 }
 
-// The reply to `play`, in its parts.
-data Page {
-  film: List<Text>,
-  diary: List<Text>,
-  ledger: List<Text>,
-  conclusion: Text,
-  is_won: Bool,
+fn Game.play_reply(edit self) -> PlayReply { PlayReply(@respond("play")) }
+
+// Types the world's plan, and plays it.
+fn Game.play_world(edit self, world: World) -> PlayReply {
+  for line in narrator.commands(world) { _ = @respond(line) }
+  @play_reply()
 }
 
-// Types a world's plan into a game that has only that yard, and plays it.
-fn page_for(world: World) -> Page {
-  // A world may have no solution, so it borrows a puzzle. `play` reads only the plan.
-  var game = Game { attempts: [Attempt { puzzle: puzzles.all[0], plan: Plan(world.yard()) }] }
-  for line in narrator.commands(world) { _ = game.respond(line) }
-  game.play_page()
+// A world's yard may have no solution, and only the draft can hold such a yard.
+fn drafting(world: World) -> Game {
+  Game { attempts: [], draft: Plan(world.yard()), place: :draft }
 }
 
-fn Game.play_page(edit self) -> Page {
-  reply = @respond("play")
-  (film, some(rest)) = reply.cut_text("{drawing.film_key}\n\n") else panic("no film")
-  (diary, ledger, conclusion) = match rest.split_text("\n\n").list() {
-    [diary, conclusion] => (diary, "", conclusion)
-    [diary, ledger, conclusion] => (
-      diary,
-      ledger.strip_prefix("Arrivals from the future:\n") else panic("no heading"),
-      conclusion,
-    )
-    else => panic("too many parts")
-  }
-
-  Page {
-    film: film.lines().map(line => Text(line)),
-    diary: diary.lines().map(line => Text(line)),
-    ledger: ledger.lines().map(line => Text(line)),
-    conclusion: conclusion.replace("\n", " "),
-    is_won: @respond("yards").contains("(won)"),
-  }
-}
-
-// The list of arrivals, the closing words and the mark for a win all have to be the model's.
-fn compare_verdicts(page: Page, world: World, outcome: Outcome) {
+// Plays the world in a game that has only its yard: as a puzzle if the model's plan wins, and else
+// as the draft. The list of arrivals, the closing words and the mark for a win all have to be the
+// model's.
+fn compare_verdicts(world: World, outcome: Outcome) -> PlayReply {
   is_won = world.ruling(outcome) is :won
+  var game = if is_won { Game { attempts: [Attempt(puzzle_for(world))] } } else { drafting(world) }
+  reply = game.play_world(world)
   onward = if is_won {
     " That's every yard. The catcher says that you were never late at all."
   } else {
     ""
   }
 
-  expect page.ledger == narrator.ledger(world, outcome)
-  expect page.conclusion == narrator.conclusion(world, outcome) + onward
-  expect page.is_won == is_won
+  expect reply.ledger == narrator.ledger(world, outcome)
+  expect reply.conclusion == narrator.conclusion(world, outcome) + onward
+  expect game.respond("yards").contains("(won)") == is_won
 
   // A ball from nowhere can help, but nobody wins by having one caught.
   if is_won { expect narrator.thrown_ball_is_caught(world, outcome) }
+  reply
+}
+
+fn puzzle_for(world: World) -> Winnable {
+  puzzles.from_plan("First", model.plan_for(world)) else panic("the world wins")
 }
 
 test "the list of arrivals and the verdict that the player reads are the model's" {
   var wins = 0
   model.each_world(5000, (world, outcome) => {
-    page = page_for(world)
-    compare_verdicts(page, world, outcome)
-    if page.is_won { wins += 1 }
+    if compare_verdicts(world, outcome).conclusion.contains("YOU WIN!") { wins += 1 }
   })
 
   expect wins >= 20
@@ -346,10 +328,9 @@ test "the list of arrivals and the verdict that the player reads are the model's
 test "the verdict is the model's for an arrival on any day of the calendar" {
   var months = Set<Text>()
   model.each_day_declared(100, (world, outcome) => {
-    page = page_for(world)
-    compare_verdicts(page, world, outcome)
+    reply = compare_verdicts(world, outcome)
     for month in ["January", "March"] {
-      if page.conclusion.contains(month) { months.add(month) }
+      if reply.conclusion.contains(month) { months.add(month) }
     }
   })
 
@@ -359,48 +340,42 @@ test "the verdict is the model's for an arrival on any day of the calendar" {
 
 test "a win says how many of its balls were never thrown" {
   model.each_looped_world(300, (world, outcome) => {
-    page = page_for(world)
-    expect page.is_won
-    compare_verdicts(page, world, outcome)
+    expect compare_verdicts(world, outcome).conclusion.contains("YOU WIN!")
   })
 }
 
-// Sorts a diary's lines by ball. Ball 1's story comes first.
-fn stories_in(diary: [Text]) -> List<List<Text>> {
-  var stories = List<List<Text>>(), day = ""
-  for line in diary {
-    (label, some(sentence)) = line.cut_text("Ball ") else panic("no ball")
-    (digits, some(deed)) = sentence.cut(' ') else panic("no deed")
-    number = digits.to_int() else panic("no number")
-    if not label.is_blank() { day = label.trim() }
-    stories.grow_to(number, [])
-    stories[number - 1].push("{day}: {deed}")
+// A random loss is played in the draft, which has no mark to give. These are in yards that do.
+test "a yard is marked as won exactly when the model's plan wins there" {
+  var wins = 0, misses = 0, rejections = 0
+  for at, puzzle in puzzles.all {
+    solved = model.world_for(puzzle.solved() else panic("it wins"))
+    model.each_plan_near(solved, (world, outcome) => {
+      var game = Game()
+      _ = game.respond("yard {at + 1}")
+      expect game.play_world(world).conclusion.starts_with(narrator.conclusion(world, outcome))
+
+      ruling = world.ruling(outcome)
+      expect game.respond("yards").count("(won)") == Int(ruling is :won)
+      match ruling {
+        :won => wins += 1
+        :missed => misses += 1
+        :rejected(_, _, _) => rejections += 1
+      }
+    })
   }
 
-  stories
-}
-
-// Cuts a film into its pictures. Each strip has six lines and a blank one, and a picture starts at
-// every 16th column.
-fn frames_in(film: [Text]) -> List<List<Text>> {
-  var frames = List<List<Text>>()
-  for strip in film.chunks(7) {
-    for left in 0..strip[0].size by 16 {
-      frames.push(strip[..6].map(line => Text(line[left..].first_bytes(16).trim_end())))
-    }
-  }
-
-  frames
+  expect wins >= 10 and misses >= 50 and rejections >= 200
 }
 
 test "the diary and the pictures show all that each of the model's balls does, and no more" {
   model.each_world(2000, (world, outcome) => {
-    page = page_for(world)
-    stories = stories_in(page.diary)
+    var game = drafting(world)
+    reply = game.play_world(world)
+    stories = reply.stories()
     thrown = narrator.thrown_stories(world, outcome)
     expect stories.first_items(thrown.size) == thrown
     expect stories.sorted() == narrator.all_stories(world, outcome).sorted()
-    expect frames_in(page.film) == narrator.frames(world, outcome)
+    expect reply.frames() == narrator.frames(world, outcome)
   })
 }
 
@@ -421,11 +396,11 @@ test "after any edits, the draft looks and plays as the model's does" {
       for sight in model_draft.sights() { expect shown.contains(sight) }
       expect shown.count("a hoop") == world.shifts.size
 
-      page = game.play_page()
+      reply = game.play_reply()
       outcome = world.run()
-      expect page.ledger == narrator.ledger(world, outcome)
-      expect page.conclusion.starts_with(narrator.conclusion(world, outcome))
-      expect frames_in(page.film) == narrator.frames(world, outcome)
+      expect reply.ledger == narrator.ledger(world, outcome)
+      expect reply.conclusion.starts_with(narrator.conclusion(world, outcome))
+      expect reply.frames() == narrator.frames(world, outcome)
     }
   }
 }
@@ -446,10 +421,10 @@ test "a draft is kept exactly when the model's wins, and then its solution wins 
       }
 
       kept += 1
-      played = game.play_page()
+      played = game.play_reply()
       _ = game.respond("yard 11")
       expect game.follow_solution().contains("YOU WIN!")
-      expect game.play_page().film == played.film
+      expect game.play_reply().film == played.film
       _ = game.respond("draft")
     }
   }
@@ -460,8 +435,7 @@ test "a draft is kept exactly when the model's wins, and then its solution wins 
 // Mirrors a world that wins, as an own yard, and then its image. Returns whether it has an image.
 fn compare_mirrors(world: World) -> Bool {
   var game = Game()
-  first = puzzles.from_plan("First", model.plan_for(world)) else panic("the world wins")
-  _ = game.add_own(first)
+  _ = game.add_own(puzzle_for(world))
   _ = game.respond("yard 11")
   before = copy game.attempts
 

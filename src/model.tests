@@ -295,6 +295,19 @@ pub fn each_day_declared<E>(count: Int, visit: fn(World, Outcome) fails E) {
   }
 }
 
+// Tries every throw in the world's yard, with none, some and all of its declarations.
+pub fn each_plan_near<E>(start: World, visit: fn(World, Outcome) fails E) {
+  for day in 12..=14 {
+    for (dx, dy) in steps {
+      for count in 0..=start.declared.size {
+        throw = Ticket { day, hoop: 'T', dx, dy }
+        world = World { ..start, throw, declared: copy start.declared[..count] }
+        visit(world, world.run())
+      }
+    }
+  }
+}
+
 // Tries `count` wins that have balls from nowhere, which a random yard hardly ever does. A ball in
 // the ring at Y sends itself, and two between the posts at Z send each other.
 pub fn each_looped_world<E>(count: Int, visit: fn(World, Outcome) fails E) {
