@@ -62,12 +62,12 @@ pub fn roll(plan: Plan, day: Day, balls: [Ball], ball: Ball) -> Move {
   }
 
   // Water and the thrower stop a ball. Nothing else does but the edge, a hoop and the catch.
-  claim (result.fate is :sinks) == (ball.ahead() is some(next) and plan.tile(next) is :pond)
+  claim (result.fate is :sinks) == (ball.ahead() is some(next) and plan.tile(next) is :water)
   claim (result.fate is :hits_thrower)
     == (ball.ahead() is some(next) and plan.tile(next) is :thrower)
   claim result.stays_in_play()
     == (ball.ahead() is some(next)
-      and plan.tile(next) is not :pond | :thrower | :hoop(_)
+      and plan.tile(next) is not :water | :thrower | :hoop(_)
       and result.fate is not :caught)
 
   // It's only caught by the catcher, last Tuesday, and the catcher never drops it.
@@ -93,14 +93,14 @@ fn heading_after(tile: Tile, heading: Heading) -> Heading {
   match tile {
     :deflector(slant) => grid.deflect(slant, heading)
     :post => heading.reversed()
-    :grass | :pond | :hoop(_) | :thrower | :catcher => heading
+    :grass | :water | :hoop(_) | :thrower | :catcher => heading
   }
 }
 
 fn fate_on(tile: Tile, day: Day, heading: Heading) -> Fate {
   match tile {
     :grass | :post | :deflector(_) => :rolls_on
-    :pond => :sinks
+    :water => :sinks
     :thrower => :hits_thrower
     :catcher => if day == calendar.last_tuesday { :caught } else { :rolls_on }
     :hoop(hoop) => :departs(Arrival { day: day + hoop.shift, hoop, heading })

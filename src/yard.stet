@@ -10,12 +10,12 @@ pub fn Hoop.sends_back(self) -> Bool { @shift < 0 }
 
 pub fn Hoop.mirrored(self) -> Hoop { Hoop { ..self, square: @square.mirrored() } }
 
-pub type Tile = grass | pond | post | deflector(Slant) | hoop(Hoop) | thrower | catcher
+pub type Tile = grass | water | post | deflector(Slant) | hoop(Hoop) | thrower | catcher
 
 pub fn Tile.symbol(self) -> Char {
   match self {
     :grass => '.'
-    :pond => '~'
+    :water => '~'
     :post => '#'
     :deflector(slant) => slant.symbol
     :hoop(hoop) => hoop.letter
@@ -28,7 +28,7 @@ fn Tile.mirrored(self) -> Tile {
   match self {
     :deflector(slant) => :deflector(slant.mirrored())
     :hoop(hoop) => :hoop(hoop.mirrored())
-    :grass | :pond | :post | :thrower | :catcher => self
+    :grass | :water | :post | :thrower | :catcher => self
   }
 }
 
@@ -39,7 +39,7 @@ pub type Allowance = Int where 0 <= it <= 9
 // A tile that hasn't been given a square yet.
 pub type Piece =
   | grass
-  | pond
+  | water
   | post
   | deflector(Slant)
   | hoop(HoopLetter, Shift)
@@ -49,7 +49,7 @@ pub type Piece =
 // A hoop takes more than its symbol to describe, so this doesn't know them.
 pub table Piece.from_symbol(symbol: Char) -> Piece? {
   '.'  => :grass
-  '~'  => :pond
+  '~'  => :water
   '#'  => :post
   '/'  => :deflector(:rising)
   '\\' => :deflector(:falling)
@@ -61,7 +61,7 @@ pub table Piece.from_symbol(symbol: Char) -> Piece? {
 pub fn Piece.on(self, square: Square) -> Tile {
   match self {
     :grass => :grass
-    :pond => :pond
+    :water => :water
     :post => :post
     :deflector(slant) => :deflector(slant)
     :hoop(letter, shift) => :hoop(Hoop { letter, square, shift })
