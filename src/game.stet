@@ -13,6 +13,7 @@ import ./report
 import ./shelf
 import ./yard { Yard }
 import ./yard_file
+import ./ten_yards
 
 const screen_width = 78.0
 
@@ -35,15 +36,15 @@ pub type Game {
   claim if @place is :yard(at) { at < @attempts.size } else { @draft is not none }
 
   // No two own yards have the same title.
-  claim every j in puzzles.all.size..@attempts.size {
-    every i in puzzles.all.size..j { @attempts[i].puzzle.title != @attempts[j].puzzle.title }
+  claim every j in ten_yards.all.size..@attempts.size {
+    every i in ten_yards.all.size..j { @attempts[i].puzzle.title != @attempts[j].puzzle.title }
   }
 
   // The plan is for the very yard that the solution wins.
   claim every attempt in @attempts { identical(attempt.plan.yard, attempt.puzzle.yard) }
 
 pub fn Game.new() -> Game {
-  Game { attempts: puzzles.all.map(puzzle => Attempt(puzzle)) }
+  Game { attempts: ten_yards.all.map(puzzle => Attempt(puzzle)) }
 }
 
 pub fn Game.load(file: Path) -> Game {
@@ -116,7 +117,7 @@ spec fn draft_obeys(order: Command, before: Game, after: Game) -> Bool {
 // The yard takes the place of the own yard with this title, or else comes last. It's unwon, and its
 // plan is empty. Every other yard is as it was, and so are the draft and the player's place.
 spec fn is_kept(title: Str, yard: Yard, before: Game, after: Game) -> Bool {
-  is_new = every at in puzzles.all.size..before.attempts.size {
+  is_new = every at in ten_yards.all.size..before.attempts.size {
     before.attempts[at].puzzle.title != title
   }
 
@@ -125,7 +126,7 @@ spec fn is_kept(title: Str, yard: Yard, before: Game, after: Game) -> Bool {
     and after.attempts.size == before.attempts.size + Int(is_new)
     and every at, now in after.attempts {
       if at >= before.attempts.size
-          or (at >= puzzles.all.size and before.attempts[at].puzzle.title == title) {
+          or (at >= ten_yards.all.size and before.attempts[at].puzzle.title == title) {
         now.puzzle.title == title
           and identical(now.puzzle.yard, yard)
           and identical(now.plan, Plan(yard))
@@ -249,8 +250,8 @@ fn Game.add_own(edit self, puzzle: Winnable) -> Text {
   }
 
   title = puzzle.title
-  own = @attempts[puzzles.all.size..]
-  at = puzzles.all.size + (own.find_where(attempt => attempt.puzzle.title == title) else own.size)
+  own = @attempts[ten_yards.all.size..]
+  at = ten_yards.all.size + (own.find_where(attempt => attempt.puzzle.title == title) else own.size)
   if @file is some(file) {
     shelf.save(file, puzzle, known: @attempts.get(at)?.puzzle) catch e {
       return match e {
@@ -275,7 +276,7 @@ fn Game.add_own(edit self, puzzle: Winnable) -> Text {
 }
 
 spec fn Game.owns(self, puzzle: Winnable) -> Bool {
-  any at in puzzles.all.size..@attempts.size { @attempts[at].puzzle == puzzle }
+  any at in ten_yards.all.size..@attempts.size { @attempts[at].puzzle == puzzle }
 }
 
 fn Game.play(edit self) -> Text {

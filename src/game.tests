@@ -4,6 +4,7 @@ import ./model { Outcome, World }
 import ./narrator
 import ./play_reply { PlayReply }
 import ./sketch
+import ./ten_yards
 
 // Returns the reply to the last line.
 fn Game.after(edit self, lines: [Str]) -> Text {
@@ -16,13 +17,13 @@ fn Game.follow_solution(edit self) -> Text { @after(@respond("solution").lines()
 
 test "typing each solution as it's shown wins the whole game" {
   var game = Game()
-  for _ in 1..puzzles.all.size {
+  for _ in 1..ten_yards.all.size {
     expect game.follow_solution().ends_with("Type next for the next yard.")
     _ = game.respond("next")
   }
 
   expect game.follow_solution().ends_with("you were never late at all.")
-  expect game.respond("yards").count("(won)") == puzzles.all.size
+  expect game.respond("yards").count("(won)") == ten_yards.all.size
   expect game.respond("next") == "The yards run from 1 to 10."
 }
 
@@ -347,7 +348,7 @@ test "a win says how many of its balls were never thrown" {
 // A random loss is played in the draft, which has no mark to give. These are in yards that do.
 test "a yard is marked as won exactly when the model's plan wins there" {
   var wins = 0, misses = 0, rejections = 0
-  for at, puzzle in puzzles.all {
+  for at, puzzle in ten_yards.all {
     solved = model.world_for(puzzle.solved() else panic("it wins"))
     model.each_plan_near(solved, (world, outcome) => {
       var game = Game()
@@ -469,7 +470,7 @@ test "a random win without a knock is mirrored as the model's is, and mirrors ba
 // Hardly any random win has a knock, so these start from the game's yards that rely on one.
 test "a win with a knock is mirrored exactly when the model's image wins" {
   var rng = random.new(4), kept = 0, refused = 0
-  for puzzle in puzzles.all[5..] {
+  for puzzle in ten_yards.all[5..] {
     for _ in 0..50 {
       solved = puzzle.solved() else panic("it wins")
       var model_draft = sketch.Sketch { world: model.world_for(solved), allowance: 9 }

@@ -1,9 +1,9 @@
 import ./command
-import ./puzzles
+import ./ten_yards
 
 // The whole report on a yard, counted from 1, after these commands.
 fn told(yard_number: Int, lines: [Str]) -> Text {
-  var plan = Plan(puzzles.all[yard_number - 1].yard)
+  var plan = Plan(ten_yards.all[yard_number - 1].yard)
   for line in lines {
     :change(change) = command.parse(line) else panic("not a change")
     change.apply(edit plan)
@@ -64,7 +64,7 @@ test "a ball that's sent back before the calendar is a contradiction" {
 
 test "an arrival that's due to be sent after the calendar is blamed on the calendar" {
   // On Sun 28, this ball is a square from the hoop, and rolling toward it.
-  lines = puzzles.all[9].solution + ["declare 23 X west"]
+  lines = ten_yards.all[9].solution + ["declare 23 X west"]
   expect told(10, lines.map(line => line[..])).ends_with("""
     REJECTED. The earliest contradiction is on Tue 23.
     A ball comes out of hoop X heading west, but it would have to go in on Mon 1 March.
@@ -91,7 +91,7 @@ test "a ball that sends itself is pointed out" {
 }
 
 test "two balls that send themselves are both counted" {
-  lines = puzzles.all[9].solution + ["declare 21 X west", "declare 22 X west"]
+  lines = ten_yards.all[9].solution + ["declare 21 X west", "declare 22 X west"]
   expect told(10, lines.map(line => line[..])).contains("2 of those balls were never thrown.")
 }
 

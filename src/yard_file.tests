@@ -1,6 +1,7 @@
 import random
 import ./narrator
 import ./sketch
+import ./ten_yards
 
 pub const short_hop = """
   title Short hop
@@ -141,7 +142,7 @@ test "a damaged file is refused, or else it reads back as it's written" (
 
 test "each of the game's ten reads back the same, under any title" (typed: Text) {
   title = command.parse_title(typed) catch _ { return }
-  for puzzle in puzzles.all {
+  for puzzle in ten_yards.all {
     expect read(write([puzzles.Puzzle { ..puzzle, title }])).map(each => (each.title, each.yard))
       == [(title, puzzle.yard)]
   }
@@ -150,7 +151,7 @@ test "each of the game's ten reads back the same, under any title" (typed: Text)
 test "any yard that can be kept reads back the same" {
   var rng = random.new(3), kept = 0
   for _ in 0..300 {
-    var plan = Plan(puzzles.all[0].yard), model_draft = sketch.first()
+    var plan = Plan(ten_yards.all[0].yard), model_draft = sketch.first()
     lines = narrator.commands(model_draft.world)
       + List.filled_by(30, _ => model_draft.scribble(edit rng).line)
     for line in lines {
