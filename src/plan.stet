@@ -12,6 +12,9 @@ pub data Arrival { day: Int, hoop: Hoop, heading: Heading }
 // Arrivals are ordered by day, then by hoop, and then clockwise from north.
 pub fn Arrival.order(self) -> (Int, Char, Int) { (@day, @hoop.letter, Int(@heading)) }
 
+// The line that a player types to declare it.
+pub fn Arrival.declare_line(self) -> Text { "declare {@day} {@hoop.letter} {@heading.name}" }
+
 fn Arrival.mirrored(self) -> Arrival {
   Arrival { ..self, hoop: @hoop.mirrored(), heading: @heading.mirrored() }
 }

@@ -45,9 +45,8 @@ pub fn from_plan(title: Title, plan: Plan) -> Winnable? {
   if referee.judge(plan, history.play_out(plan)) is not :won { return none }
 
   places = plan.deflectors.map((square, slant) => "place {square.name()} {slant.symbol}").sorted()
-  declarations = plan.arrivals
-    .sorted_by(arrival => arrival.order())
-    .map(arrival => "declare {arrival.day} {arrival.hoop.letter} {arrival.heading.name}")
+  declarations =
+    plan.arrivals.sorted_by(arrival => arrival.order()).map(arrival => arrival.declare_line())
   Puzzle {
     title,
     story: "",

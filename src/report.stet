@@ -173,5 +173,5 @@ fn explain(contradiction: Tally) -> List<Text> {
 
 fn how_to_declare(arrival: Arrival) -> Text {
   if arrival.day < calendar.first_day { return "That's before day 1, so it can't be declared." }
-  "To say that it arrived: declare {arrival.day} {arrival.hoop.letter} {arrival.heading.name}"
+  "To say that it arrived: {arrival.declare_line()}"
 }
