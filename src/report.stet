@@ -94,11 +94,14 @@ pub fn ledger(plan: Plan, history: History) -> List<Text> {
     .map(tally => "  {describe_arrival(tally.arrival)}: {status(tally)}")
 }
 
-// No arrival is declared twice or sent twice, so a contradiction lacks one side or the other.
+// No arrival is declared twice or sent twice, so a contradiction lacks one side or the other. If
+// this is false, it was never sent.
+fn was_not_declared(contradiction: Tally) -> Bool { contradiction.times_declared == 0 }
+
 fn status(tally: Tally) -> Text {
   sent = "sent on {departure_day(tally.arrival)}"
   if not tally.is_contradiction() { return "declared, and {sent}" }
-  if tally.times_sent == 0 { "declared, but NEVER SENT" } else { "{sent}, but NOT DECLARED" }
+  if was_not_declared(tally) { "{sent}, but NOT DECLARED" } else { "declared, but NEVER SENT" }
 }
 
 // The verdict, as paragraphs.
@@ -149,22 +152,19 @@ fn explain(contradiction: Tally) -> List<Text> {
     "REJECTED. The earliest contradiction is on {calendar.name(arrival.day)}.",
   ]
 
-  match (contradiction.times_declared, contradiction.times_sent) {
-    (_, 0) if arrival.day - arrival.hoop.shift > calendar.last_day => paragraphs.append([
+  if was_not_declared(contradiction) {
+    paragraphs.append([
+      "No ball comes out of {way}, but one goes in that way on {departure_day(arrival)}.",
+      how_to_declare(arrival),
+    ])
+  } else if arrival.day - arrival.hoop.shift > calendar.last_day {
+    paragraphs.append([
       "A ball comes out of {way}, but it would have to go in on {departure_day(arrival)}.",
       "That's after day {calendar.last_day}, when any ball that's still rolling is lost.",
     ])
-    (_, 0) => paragraphs.push(
+  } else {
+    paragraphs.push(
       "A ball comes out of {way}, but none goes in that way on {departure_day(arrival)}."
-    )
-    (0, _) => {
-      paragraphs.push(
-        "No ball comes out of {way}, but one goes in that way on {departure_day(arrival)}."
-      )
-      paragraphs.push(how_to_declare(arrival))
-    }
-    (declared, sent) => paragraphs.push(
-      "{declared} came out of {way}, but {sent} went in on {departure_day(arrival)}."
     )
   }
 
