@@ -1,23 +1,11 @@
 // Reads the lines that the player types.
 import unicode
 import ./calendar { Day, ThrowDay }
+import ./change { Change, Declaration }
+import ./draft_edit { DraftEdit }
 import ./grid { Heading, Slant, Square }
-import ./plan { Plan, Throw, allows_only, changes_only_arrival, changes_only_square, follows_hoops }
-import ./yard { Allowance, HoopLetter, Piece, Shift, has_only_put }
-
-// An arrival as the player names it. The yard may have no such hoop.
-pub data Declaration { day: Day, letter: Char, heading: Heading }
-
-pub type Change =
-  | throw(Throw)
-  | place(Square, Slant)
-  | remove(Square)
-  | declare(Declaration)
-  | retract(Declaration)
-  | clear
-
-// A change to the yard itself, which only the draft takes.
-pub type Edit = put(Square, Piece) | allow(Allowance)
+import ./plan { Throw }
+import ./yard { Allowance, HoopLetter, Piece, Shift }
 
 pub type Title = Text
   where 1 <= it.char_count() <= 40 and not it.has_controls() and it == unicode.trim(it)
@@ -28,7 +16,7 @@ pub type VisibleTitle = Title
 
 pub type Command =
   | change(Change)
-  | alter(Edit)
+  | draft_edit(DraftEdit)
   | play
   | look
   | hint
@@ -87,11 +75,11 @@ pub fn parse(line: [u8]) -> Command {
     ["retract", ..] => fail Mistake.bad_retract
     ["yard", number] => :yard(number.to_int() else fail Mistake.bad_yard)
     ["yard", ..] => fail Mistake.bad_yard
-    ["put", square, symbol] => :alter(:put(parse_square(square), parse_piece(symbol)))
+    ["put", square, symbol] => :draft_edit(:put(parse_square(square), parse_piece(symbol)))
     ["put", square, letter, days] =>
-      :alter(:put(parse_square(square), :hoop(parse_hoop_letter(letter), parse_shift(days))))
+      :draft_edit(:put(parse_square(square), :hoop(parse_hoop_letter(letter), parse_shift(days))))
     ["put", ..] => fail Mistake.bad_put
-    ["allow", count] => :alter(:allow(parse_allowance(count)))
+    ["allow", count] => :draft_edit(:allow(parse_allowance(count)))
     ["allow", ..] => fail Mistake.bad_allow
     ["clear"] => :change(:clear)
     ["play"] => :play
@@ -171,85 +159,4 @@ pub fn parse_title(rest_of_line: Str) -> Title {
 fn parse_typed_title(rest_of_line: [u8]) -> VisibleTitle {
   title = parse_title(rest_of_line.utf8() else fail Mistake.title_not_utf8)
   VisibleTitle.of(title) else fail Mistake.blank_title
-}
-
-// Whether the rules let the player make this change.
-pub spec fn Change.is_allowed(self, plan: Plan) -> Bool {
-  match self {
-    :throw(_) | :clear => true
-    :place(square, _) => plan.yard.tile(square) is :grass
-      and (plan.deflectors.has(square) or plan.deflectors.size < plan.yard.deflector_limit)
-    :remove(square) => plan.deflectors.has(square)
-    :declare(named) => not plan.declares(named.day, named.letter, named.heading)
-      and any hoop in plan.yard.hoops { hoop.letter == named.letter and hoop.shift < 0 }
-    :retract(named) => plan.declares(named.day, named.letter, named.heading)
-  }
-}
-
-// Whether `after` has this change, and differs from `before` in nothing else.
-pub spec fn Change.leads(self, before: Plan, after: Plan) -> Bool {
-  match self {
-    :throw(throw) => after.throw == throw
-      and identical(after.yard, before.yard)
-      and identical(after.deflectors, before.deflectors)
-      and after.arrivals == before.arrivals
-    :place(square, slant) =>
-      after.deflectors.get(square) == slant and changes_only_square(before, after, square)
-    :remove(square) =>
-      not after.deflectors.has(square) and changes_only_square(before, after, square)
-    :declare(named) => after.declares(named.day, named.letter, named.heading)
-      and changes_only_arrival(before, after, named.day, named.letter, named.heading)
-    :retract(named) => not after.declares(named.day, named.letter, named.heading)
-      and changes_only_arrival(before, after, named.day, named.letter, named.heading)
-    :clear => identical(after.yard, before.yard)
-      and after.deflectors.is_empty()
-      and after.throw is none
-      and after.arrivals.is_empty()
-  }
-}
-
-pub fn Change.apply(self, edit plan: Plan) {
-  claim succeeds == @is_allowed(old plan)
-  claim if succeeds { @leads(old plan, plan) }
-
-  // A move that's refused changes nothing.
-  claim if fails { identical(plan, old plan) }
-
-  match self {
-    :throw(throw) => plan.aim(throw)
-    :place(square, slant) => plan.place(square, slant)
-    :remove(square) => plan.remove(square)
-    :declare(named) => plan.declare(named.day, named.letter, named.heading)
-    :retract(named) => plan.retract(named.day, named.letter, named.heading)
-    :clear => plan = Plan(plan.yard)
-  }
-}
-
-pub spec fn Edit.is_allowed(self, plan: Plan) -> Bool {
-  match self {
-    :put(square, _) =>
-      plan.yard.tile(square) is not :thrower | :catcher and not plan.deflectors.has(square)
-    :allow(count) => plan.deflectors.size <= count
-  }
-}
-
-pub spec fn Edit.leads(self, before: Plan, after: Plan) -> Bool {
-  match self {
-    :put(square, piece) =>
-      has_only_put(before.yard, after.yard, square, piece) and follows_hoops(before, after)
-    :allow(count) => allows_only(before, after, count)
-  }
-}
-
-pub fn Edit.apply(self, edit plan: Plan) {
-  claim succeeds == @is_allowed(old plan)
-  claim if succeeds { @leads(old plan, plan) }
-
-  // An edit that's refused changes nothing.
-  claim if fails { identical(plan, old plan) }
-
-  match self {
-    :put(square, piece) => plan.put(square, piece)
-    :allow(count) => plan.allow(count)
-  }
 }

@@ -16,8 +16,8 @@ test "every arrival can be typed" (day: Day, heading: Heading) {
 test "every edit can be typed" (square: Square, piece: Piece, count: Allowance) {
   days = if piece is :hoop(_, shift) { " {shift}" } else { "" }
   line = "put {square.name()} {piece.on(square).symbol()}{days}"
-  expect parse(each(line, line.lower_ascii())) == :alter(:put(square, piece))
-  expect parse("allow {count}") == :alter(:allow(count))
+  expect parse(each(line, line.lower_ascii())) == :draft_edit(:put(square, piece))
+  expect parse("allow {count}") == :draft_edit(:allow(count))
 }
 
 test "case and spacing don't matter" { expect parse(" THROW\t12  E ") == parse("throw 12 east") }

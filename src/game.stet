@@ -2,7 +2,9 @@
 import io
 import unicode/wrapping
 import ./calendar
-import ./command { Change, Command, Edit, VisibleTitle }
+import ./change { Change }
+import ./command { Command, VisibleTitle }
+import ./draft_edit { DraftEdit }
 import ./drawing
 import ./history
 import ./pages
@@ -108,8 +110,8 @@ spec fn draft_obeys(order: Command, before: Game, after: Game) -> Bool {
     (:build, _) => after.place is :draft and identical(after.plan(), was)
     (:change(change), :draft) if change.is_allowed(was) =>
       after.place is :draft and change.leads(was, after.plan())
-    (:alter(change), :draft) if change.is_allowed(was) =>
-      after.place is :draft and change.leads(was, after.plan())
+    (:draft_edit(draft_edit), :draft) if draft_edit.is_allowed(was) =>
+      after.place is :draft and draft_edit.leads(was, after.plan())
     else => identical(after.draft, before.draft)
   }
 }
@@ -146,9 +148,9 @@ fn Game.obey(edit self, order: Command) -> Text {
 
   match (order, @place) {
     (:change(change), _) => @change(change)
-    (:alter(change), :draft) => @alter(change)
+    (:draft_edit(draft_edit), :draft) => @edit_draft(draft_edit)
     (:keep(title), :draft) => @keep(title)
-    (:alter(_) | :keep(_), :yard(_)) => "That only works in the draft. Type build or draft."
+    (:draft_edit(_) | :keep(_), :yard(_)) => "That only works in the draft. Type build or draft."
     (:play, _) => @play()
     (:look, _) => @look()
     (:hint, :yard(at)) => @hint(at)
@@ -186,12 +188,12 @@ fn Game.change(edit self, change: Change) -> Text {
   if change is :throw(_) | :declare(_) | :retract(_) { summary(plan) } else { overview(plan) }
 }
 
-fn Game.alter(edit self, change: Edit) -> Text {
+fn Game.edit_draft(edit self, draft_edit: DraftEdit) -> Text {
   proved require @place is :draft
-  claim is_obeyed(:alter(change), old self, self)
+  claim is_obeyed(:draft_edit(draft_edit), old self, self)
 
   edit plan = @plan()
-  change.apply(edit plan) catch refusal { return refusal.message }
+  draft_edit.apply(edit plan) catch refusal { return refusal.message }
 
   overview(plan)
 }

@@ -157,7 +157,7 @@ test "any yard that can be kept reads back the same" {
     for line in lines {
       match command.parse(line) {
         :change(change) => change.apply(edit plan) catch _ {}
-        :alter(change) => change.apply(edit plan) catch _ {}
+        :draft_edit(draft_edit) => draft_edit.apply(edit plan) catch _ {}
         else => panic("a sketch only changes the draft")
       }
 
