@@ -60,6 +60,10 @@ pub fn parse(line: [u8]) -> Command {
   claim if succeeds and result is :keep(title) { is_title_after("keep", line, title) }
   claim if succeeds and result is :mirror(title) { is_title_after("mirror", line, title) }
 
+  // A title keeps its case and its spaces, so it's read from the line itself.
+  if after_keyword("keep", line) is some(rest) { return :keep(parse_visible_title(rest)) }
+  if after_keyword("mirror", line) is some(rest) { return :mirror(parse_visible_title(rest)) }
+
   lower = line.utf8_lossy().lower_ascii()
   match lower.words().list() {
     ["throw", day, heading] =>
@@ -90,8 +94,6 @@ pub fn parse(line: [u8]) -> Command {
     ["next"] => :next
     ["build"] => :build
     ["draft"] => :draft
-    ["keep", ..] => :keep(parse_typed_title(line.trim()["keep".size..]))
-    ["mirror", ..] => :mirror(parse_typed_title(line.trim()["mirror".size..]))
     ["rules"] => :rules
     ["help"] => :help
     ["quit"] => :quit
@@ -105,6 +107,18 @@ spec fn is_title_after(verb: Str, line: [u8], title: Str) -> Bool {
   verb.size <= typed.size
     and typed[verb.size..].utf8() is some(rest)
     and title == unicode.trim(rest)
+}
+
+// The rest of the line, if its first word is the keyword, in either case.
+pub fn after_keyword(keyword: Str, line: [u8]) -> [u8]? {
+  from line
+
+  typed = line.trim()
+  if not typed.starts_with_no_case_ascii(keyword) { return none }
+
+  // That compared byte for byte, so the keyword is as long in the line as it is here.
+  rest = typed[keyword.size..]
+  if rest.is_empty() or rest[0].is_space() { rest } else { none }
 }
 
 fn parse_throw_day(word: Str) -> ThrowDay {
@@ -152,11 +166,12 @@ pub fn parse_allowance(word: Str) -> Allowance {
   Allowance.of(word.to_int() else fail Mistake.bad_allow) else fail Mistake.bad_allow
 }
 
-pub fn parse_title(rest_of_line: Str) -> Title {
-  Title.of(Text(unicode.trim(rest_of_line))) else fail Mistake.bad_title
+// Takes bytes, since two titles that aren't UTF-8 could become one if they were decoded first.
+pub fn parse_title(rest_of_line: [u8]) -> Title {
+  text = rest_of_line.utf8() else fail Mistake.title_not_utf8
+  Title.of(Text(unicode.trim(text))) else fail Mistake.bad_title
 }
 
-fn parse_typed_title(rest_of_line: [u8]) -> VisibleTitle {
-  title = parse_title(rest_of_line.utf8() else fail Mistake.title_not_utf8)
-  VisibleTitle.of(title) else fail Mistake.blank_title
+fn parse_visible_title(rest_of_line: [u8]) -> VisibleTitle {
+  VisibleTitle.of(parse_title(rest_of_line)) else fail Mistake.blank_title
 }

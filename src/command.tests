@@ -53,6 +53,17 @@ test "a title is the rest of the line, trimmed, in its own case" {
   expect parse(" MIRROR\t  Round  the Corner \u{a0}") == :mirror("Round  the Corner")
 }
 
+test "a keyword is a line's whole first word" (start: List<u8>, end: List<u8>) {
+  line = concat([
+    each([], start),
+    each("keep", "KeEp", "kee", "\u{212a}eep"),
+    each("", " ", "\t", "\u{b}"),
+    end,
+  ])
+  words = line.utf8_lossy().lower_ascii()
+  expect (after_keyword("keep", line) is not none) == (words.words().first() == "keep")
+}
+
 test "a title has 1 to 40 characters, and no control characters" {
   for title in ["é".repeat(1), "é".repeat(40)] { expect parse("keep {title}") == :keep(title) }
   expect parse("keep {"x".repeat(41)}") fails :bad_title

@@ -73,9 +73,13 @@ pub spec fn titles_differ(own: [Winnable]) -> Bool {
   }
 }
 
-data Line { number: Int, text: Text, is_utf8: Bool }
+data Line { number: Int, bytes: [u8] }
 
-fn Line.first_word(self) -> Text { (@text.words().first() else "").lower_ascii() }
+fn Line.text(self) -> Text { @bytes.utf8_lossy() }
+
+fn Line.has_keyword(self, keyword: Str) -> Bool {
+  command.after_keyword(keyword, @bytes) is not none
+}
 
 // Holds the lines that aren't blank. A mistake belongs to the last one that was taken.
 type Reader { lines: List<Line>, taken: Size = 0 }
@@ -84,10 +88,8 @@ fn Reader.new(contents: [u8]) -> Reader {
   var lines = List<Line>()
   for index, bytes in contents.lines() {
     // Each of the files that were joined may have begun with a byte-order mark.
-    text = Text(bytes.utf8_lossy().trim_prefix("\u{feff}").trim())
-    if not text.is_blank() {
-      lines.push(Line { number: index + 1, text, is_utf8: bytes.utf8() is not none })
-    }
+    line = Line { number: index + 1, bytes: bytes.strip_prefix("\u{feff}") else bytes }
+    if not line.text().is_blank() { lines.push(line) }
   }
 
   Reader { lines }
@@ -95,7 +97,7 @@ fn Reader.new(contents: [u8]) -> Reader {
 
 fn Reader.is_done(self) -> Bool { @taken == @lines.size }
 
-fn Reader.is_at(self, keyword: Str) -> Bool { @lines.get(@taken)?.first_word() == keyword }
+fn Reader.is_at(self, keyword: Str) -> Bool { @lines.get(@taken)?.has_keyword(keyword) else false }
 
 fn Reader.next(edit self) -> Line {
   if @is_done() { fail Problem.cut_short }
@@ -108,17 +110,15 @@ fn Reader.flaw(self, title: Title?, message: Str) -> Flaw {
 }
 
 fn Reader.title(edit self) -> Title {
-  line = @next()
-  if line.first_word() != "title" { fail Problem.no_title }
-  if not line.is_utf8 { fail Mistake.title_not_utf8 }
-  command.parse_title(line.text["title".size..])
+  rest = command.after_keyword("title", @next().bytes) else fail Problem.no_title
+  command.parse_title(rest)
 }
 
 // Reads all that follows a yard's title.
 fn Reader.puzzle(edit self, title: Title) -> Winnable {
   rows = @picture()
   shifts = @shifts(rows.join("").char_list().filter_map(symbol => HoopLetter.of(symbol)))
-  allow_line = @next().text.lower_ascii()
+  allow_line = @next().text().lower_ascii()
   ["allow", count] = allow_line.words().list() else fail Problem.no_allow
 
   var plan = Plan(Yard(rows.map(row => row[..]), shifts, command.parse_allowance(count)))
@@ -131,8 +131,8 @@ fn Reader.puzzle(edit self, title: Title) -> Winnable {
 fn Reader.picture(edit self) -> List<Text> {
   var rows = List<Text>(), letters = Set<Char>()
   for _ in 0..grid.height {
-    line = @next()
-    words = line.text.words().list()
+    line = @next().text()
+    words = line.words().list()
     if words.size != grid.width { fail Problem.bad_row }
     for word in words {
       [symbol] = word.char_list() else fail Problem.bad_row
@@ -155,7 +155,7 @@ fn Reader.picture(edit self) -> List<Text> {
 fn Reader.shifts(edit self, letters: [HoopLetter]) -> List<(Char, Shift)> {
   var shifts = Map<Char, Shift>()
   while shifts.size < letters.size or @is_at("hoop") {
-    line = @next().text.lower_ascii()
+    line = @next().text().lower_ascii()
     ["hoop", name, days] = line.words().list() else fail Problem.no_hoop_line
     letter = command.parse_hoop_letter(name)
     if not letters.has(letter) or shifts.has(letter) { fail Problem.spare_hoop }
@@ -166,8 +166,11 @@ fn Reader.shifts(edit self, letters: [HoopLetter]) -> List<(Char, Shift)> {
 }
 
 fn make_move(line: Line, edit plan: Plan) {
-  if line.first_word() is not "place" | "throw" | "declare" { fail Problem.not_a_move }
-  :change(change) = command.parse(line.text) else panic("those three are changes")
+  if not ["place", "throw", "declare"].any(keyword => line.has_keyword(keyword)) {
+    fail Problem.not_a_move
+  }
+
+  :change(change) = command.parse(line.bytes) else panic("those three are changes")
 
   // A player may think again, but here the earlier line would silently be lost.
   if (change is :throw(_) and plan.throw is not none)
