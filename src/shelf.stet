@@ -20,19 +20,23 @@ fn contents_of(file: Path) -> List<u8>? {
   io.read(file) catch io.Error { reason: :missing, .. } { return none }
 }
 
+// What a save found in the file, which is none if it was missing, and what it tried to put there.
+data Rewrite { before: List<u8>?, after: List<u8> }
+
 // Adds the yard, or replaces the one with its title. This starts from the file as it is now, since
 // another sitting or an editor may have changed it. `known` is the yard that the sitting has under
 // that title, and no other may be replaced.
 pub fn save(file: Path, puzzle: Winnable, known: Winnable?) {
-  var before: List<u8>? = none, after: List<u8>? = none
-  io.update(file, contents => {
-    saved = with_yard(contents else [], puzzle, known)
-    before = contents.map(bytes => copy bytes)
-    after = saved
-    saved
+  // `io.update` takes a turn at the file, reads it, calls the closure and writes. Its failure
+  // doesn't say how far it got, so the closure records that a write is about to be tried.
+  var tried: Rewrite? = none
+  io.update(file, before => {
+    after = with_yard(before else [], puzzle, known)
+    tried = Rewrite { before: before.map(bytes => copy bytes), after }
+    after
   }) catch io.Error(cause) {
-    if after is some(saved) {
-      undo(file, before, saved) catch _ { fail NotUndone {} }
+    if tried is some(rewrite) {
+      rewrite.undo(file) catch _ { fail NotUndone {} }
     }
 
     fail cause
@@ -54,10 +58,22 @@ fn with_yard(contents: [u8], puzzle: Winnable, known: Winnable?) -> List<u8> {
 
 // A save's last step is to sync the folder. If that's what failed, the new file is already in
 // place, and a yard that was refused would come back next time.
-fn undo(file: Path, before: List<u8>?, saved: List<u8>) {
-  if before == saved { return }
+fn Rewrite.undo(self, file: Path) {
+  // The file already had this very yard, so it's right however far the write got.
+  if @before == @after { return }
+
+  // Most failures leave the old file in place. Looking needs no turn and writes nothing, so it can
+  // tell that even on a disk where putting the file back would fail.
   seen = file_changes.snapshot(file)
-  if seen.bytes != saved { return }
-  restored = before else return seen.remove_if_unchanged(file)
-  io.update(file, now => if now is some(newer) and newer != saved { copy newer } else { restored })
+  if seen.bytes == @after { @put_back(file, seen) }
+}
+
+// Another sitting may have saved since the file was `seen`, and its yard mustn't be lost. So both
+// ways take a turn, and check the file again during it.
+fn Rewrite.put_back(self, file: Path, seen: file_changes.Snapshot) {
+  if @before is some(before) {
+    io.update(file, now => if now is some(newer) and newer != @after { copy newer } else { before })
+  } else {
+    seen.remove_if_unchanged(file)
+  }
 }
