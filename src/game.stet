@@ -1,23 +1,18 @@
 // A sitting: the player's plan for each yard, and the reply to each command.
 import io
-import unicode/wrapping
-import ./calendar
 import ./change { Change }
 import ./command { Command, VisibleTitle }
 import ./draft_edit { DraftEdit }
-import ./drawing
 import ./history
 import ./pages
 import ./plan { Plan }
 import ./puzzles { Winnable }
 import ./referee
-import ./report
+import ./screen
 import ./shelf
 import ./yard { Yard }
 import ./yard_file
 import ./ten_yards
-
-const screen_width = 78.0
 
 type Attempt { puzzle: Winnable, plan: Plan, hints_given: Size = 0, is_won: Bool = false }
 
@@ -154,7 +149,7 @@ fn Game.obey(edit self, order: Command) -> Text {
     (:play, _) => @play()
     (:look, _) => @look()
     (:hint, :yard(at)) => @hint(at)
-    (:solution, :yard(at)) => @solution(at)
+    (:solution, :yard(at)) => screen.solution(@attempts[at].puzzle)
     (:next, :yard(at)) => @go_to(at + 2)
     (:mirror(title), :yard(at)) => @mirror(title, at)
     (:hint | :solution | :next | :mirror(_), :draft) => "That doesn't work in the draft."
@@ -185,7 +180,11 @@ fn Game.change(edit self, change: Change) -> Text {
   edit plan = @plan()
   change.apply(edit plan) catch refusal { return refusal.message }
 
-  if change is :throw(_) | :declare(_) | :retract(_) { summary(plan) } else { overview(plan) }
+  if change is :throw(_) | :declare(_) | :retract(_) {
+    screen.summary(plan)
+  } else {
+    screen.overview(plan)
+  }
 }
 
 fn Game.edit_draft(edit self, draft_edit: DraftEdit) -> Text {
@@ -195,7 +194,7 @@ fn Game.edit_draft(edit self, draft_edit: DraftEdit) -> Text {
   edit plan = @plan()
   draft_edit.apply(edit plan) catch refusal { return refusal.message }
 
-  overview(plan)
+  screen.overview(plan)
 }
 
 fn Game.keep(edit self, title: VisibleTitle) -> Text {
@@ -289,20 +288,11 @@ fn Game.play(edit self) -> Text {
 
   played = history.play_out(plan)
   verdict = referee.judge(plan, played)
-  var lines = drawing.film(plan, played) + [drawing.film_key, ""]
-  lines.append(report.diary(plan, played))
+  playback = screen.playback(plan, played, verdict)
+  if verdict is not :won { return playback }
 
-  ledger = report.ledger(plan, played)
-  if not ledger.is_empty() { lines.append(["", "Arrivals from the future:"] + ledger) }
-
-  lines.push("")
-  lines.append(report.conclusion(played, verdict).map(paragraph => wrap(paragraph)))
-  if verdict is :won {
-    if @place is :yard(at) { @attempts[at].is_won = true }
-    lines.push(@way_onward())
-  }
-
-  lines.join("\n")
+  if @place is :yard(at) { @attempts[at].is_won = true }
+  "{playback}\n{@way_onward()}"
 }
 
 fn Game.way_onward(self) -> Text {
@@ -317,33 +307,23 @@ fn Game.way_onward(self) -> Text {
 }
 
 fn Game.look(self) -> Text {
-  :yard(at) = @place else return "Draft\n\n{overview(@plan())}"
-  puzzle = @attempts[at].puzzle
-  heading = "Yard {at + 1} of {@attempts.size}: {puzzle.title}"
-  story = if puzzle.story.is_empty() { "" } else { "{wrap(puzzle.story)}\n" }
-  "{heading}\n{story}\n{overview(@plan())}"
+  match @place {
+    :yard(at) => screen.yard(at + 1, @attempts.size, @attempts[at].puzzle, @plan())
+    :draft => screen.draft(@plan())
+  }
 }
 
 // Gives the hints in order, and then the last one again.
 fn Game.hint(edit self, at: Size) -> Text {
-  hints = @attempts[at].puzzle.hints
-  edit given = @attempts[at].hints_given
-  if given < hints.size { given += 1 }
-  wrap("Hint {given} of {hints.size}: {hints[given - 1]}")
-}
-
-// The lines to type, whatever the player's plan is now.
-fn Game.solution(self, at: Size) -> Text {
-  lines: List<Text> = ["clear"] + @attempts[at].puzzle.solution + ["play"]
-  lines.map(line => "  {line}").join("\n")
+  edit attempt = @attempts[at]
+  if attempt.hints_given < attempt.puzzle.hints.size { attempt.hints_given += 1 }
+  screen.hint(attempt.hints_given, attempt.puzzle)
 }
 
 fn Game.list_yards(self) -> Text {
   var lines = List<Text>()
-  for index, attempt in @attempts {
-    marker = if @place == :yard(index) { ">" } else { " " }
-    status = if attempt.is_won { " (won)" } else { "" }
-    lines.push("{marker}{"{index + 1}".pad_start(3)}  {attempt.puzzle.title}{status}")
+  for at, attempt in @attempts {
+    lines.push(screen.listing(at + 1, attempt.puzzle.title, @place == :yard(at), attempt.is_won))
   }
 
   lines.join("\n")
@@ -364,26 +344,4 @@ fn Game.go_to_draft(edit self) -> Text {
   if @draft is none { return "There's no draft yet. Type build to start one." }
   @place = :draft
   @look()
-}
-
-fn overview(plan: Plan) -> Text { "{drawing.map(plan).join("\n")}\n\n{summary(plan)}" }
-
-fn summary(plan: Plan) -> Text {
-  throw = plan.throw.map(chosen => "{calendar.name(chosen.day)}, {chosen.heading.name}")
-  var lines: List<Text> = ["Throw:      {throw else "not chosen"}"]
-
-  if plan.yard.deflector_limit > 0 {
-    placed = plan.deflectors.map((square, slant) => "{square.name()} {slant.symbol}").sorted()
-    in_hand = "{plan.yard.deflector_limit - plan.deflectors.size} in hand"
-    lines.push("Deflectors: {(placed + [in_hand]).join(", ")}")
-  }
-
-  arrivals = plan.arrivals.sorted_by(arrival => arrival.order()).map(report.describe_arrival)
-  declared = if arrivals.is_empty() { "nothing" } else { arrivals.join("\n            ") }
-  lines.push("Declared:   {declared}")
-  lines.join("\n")
-}
-
-fn wrap(paragraph: Str) -> Text {
-  wrapping.at_spaces(paragraph, screen_width, word => F64(word.char_count())).join("\n")
 }

@@ -1,4 +1,5 @@
 import random
+import ./calendar
 import ./grid
 import ./model { Outcome, World }
 import ./narrator
