@@ -1,4 +1,6 @@
 // A sitting: the player's plan for each yard, and the reply to each command.
+part game/specs
+
 import io
 import ./change { Change }
 import ./command { Command, VisibleTitle }
@@ -14,6 +16,9 @@ import ./yard { Yard }
 import ./yard_file
 import ./ten_yards
 
+// A sitting's yards are the game's ten, and then the player's own, from this position on.
+const first_own = ten_yards.all.size
+
 type Attempt { puzzle: Winnable, plan: Plan, hints_given: Size = 0, is_won: Bool = false }
 
 fn Attempt.new(puzzle: Winnable) -> Attempt { Attempt { puzzle, plan: Plan(puzzle.yard) } }
@@ -22,7 +27,6 @@ fn Attempt.new(puzzle: Winnable) -> Attempt { Attempt { puzzle, plan: Plan(puzzl
 type Place = yard(Size) | draft
 
 pub type Game {
-  // The game's ten, and then the player's own.
   attempts: List<Attempt>,
   // Where own yards are saved. With none, they last for the sitting.
   file: Path? = none,
@@ -33,8 +37,8 @@ pub type Game {
   claim if @place is :yard(at) { at < @attempts.size } else { @draft is not none }
 
   // No two own yards have the same title.
-  claim every j in ten_yards.all.size..@attempts.size {
-    every i in ten_yards.all.size..j { @attempts[i].puzzle.title != @attempts[j].puzzle.title }
+  claim every j in first_own..@attempts.size {
+    every i in first_own..j { @attempts[i].puzzle.title != @attempts[j].puzzle.title }
   }
 
   // The plan is for the very yard that the solution wins.
@@ -59,83 +63,6 @@ pub fn Game.respond(edit self, line: [u8]) -> Text {
   }
 
   @obey(command.parse(line) catch mistake { return mistake.message })
-}
-
-spec fn is_obeyed(order: Command, before: Game, after: Game) -> Bool {
-  draft_obeys(order, before, after) and match (order, before.place) {
-    (:keep(title), :draft) if wins(before.plan()) =>
-      is_kept_if_saved(title, before.plan().yard, before, after)
-    (:mirror(title), :yard(at)) if wins(before.flipped(at)) =>
-      is_kept_if_saved(title, before.flipped(at).yard, before, after)
-    else => yards_obey(order, before, after)
-  }
-}
-
-// A yard's solution in its mirror image. The player's plan has no part in it.
-spec fn Game.flipped(self, at: Size) -> Plan {
-  puzzle = @attempts[at].puzzle
-  (puzzle.solved() else Plan(puzzle.yard)).mirrored()
-}
-
-// Only a file can make it fail.
-spec fn is_kept_if_saved(title: Str, yard: Yard, before: Game, after: Game) -> Bool {
-  is_kept(title, yard, before, after) or (before.file is not none and identical(after, before))
-}
-
-// Only a change that's allowed alters a plan, and only a winning `play` marks a yard as won.
-// Neither touches another yard.
-spec fn yards_obey(order: Command, before: Game, after: Game) -> Bool {
-  after.attempts.size == before.attempts.size and every at, was in before.attempts {
-    now = after.attempts[at]
-    is_here = before.place is :yard(current) and current == at
-    now.is_won == (was.is_won or (is_here and order is :play and wins(was.plan)))
-      and identical(now.puzzle, was.puzzle)
-      and if is_here and order is :change(change) and change.is_allowed(was.plan) {
-        change.leads(was.plan, now.plan)
-      } else {
-        identical(now.plan, was.plan)
-      }
-  }
-}
-
-// `build` copies the plan at hand into the draft. After that, only what's allowed there alters it.
-spec fn draft_obeys(order: Command, before: Game, after: Game) -> Bool {
-  was = before.plan()
-  match (order, before.place) {
-    (:build, _) => after.place is :draft and identical(after.plan(), was)
-    (:change(change), :draft) if change.is_allowed(was) =>
-      after.place is :draft and change.leads(was, after.plan())
-    (:draft_edit(draft_edit), :draft) if draft_edit.is_allowed(was) =>
-      after.place is :draft and draft_edit.leads(was, after.plan())
-    else => identical(after.draft, before.draft)
-  }
-}
-
-// The yard takes the place of the own yard with this title, or else comes last. It's unwon, and its
-// plan is empty. Every other yard is as it was, and so are the draft and the player's place.
-spec fn is_kept(title: Str, yard: Yard, before: Game, after: Game) -> Bool {
-  is_new = every at in ten_yards.all.size..before.attempts.size {
-    before.attempts[at].puzzle.title != title
-  }
-
-  after.place == before.place
-    and identical(after.draft, before.draft)
-    and after.attempts.size == before.attempts.size + Int(is_new)
-    and every at, now in after.attempts {
-      if at >= before.attempts.size
-          or (at >= ten_yards.all.size and before.attempts[at].puzzle.title == title) {
-        now.puzzle.title == title
-          and identical(now.puzzle.yard, yard)
-          and identical(now.plan, Plan(yard))
-          and not now.is_won
-      } else {
-        identical(now, before.attempts[at])
-      }
-    }
-}
-
-fn wins(plan: Plan) -> Bool {
-  plan.throw is not none and referee.judge(plan, history.play_out(plan)) is :won
 }
 
 fn Game.obey(edit self, order: Command) -> Text {
@@ -251,8 +178,8 @@ fn Game.add_own(edit self, puzzle: Winnable) -> Text {
   }
 
   title = puzzle.title
-  own = @attempts[ten_yards.all.size..]
-  at = ten_yards.all.size + (own.find_where(attempt => attempt.puzzle.title == title) else own.size)
+  own = @attempts[first_own..]
+  at = first_own + (own.find_where(attempt => attempt.puzzle.title == title) else own.size)
   if @file is some(file) {
     shelf.save(file, puzzle, known: @attempts.get(at)?.puzzle) catch e {
       return match e {
@@ -274,10 +201,6 @@ fn Game.add_own(edit self, puzzle: Winnable) -> Text {
   }
 
   "Kept as yard {at + 1}: {title}"
-}
-
-spec fn Game.owns(self, puzzle: Winnable) -> Bool {
-  any at in ten_yards.all.size..@attempts.size { @attempts[at].puzzle == puzzle }
 }
 
 fn Game.play(edit self) -> Text {
