@@ -1,5 +1,5 @@
 // A sitting: the player's plan for each yard, and the reply to each command.
-part game/specs
+part game/keeping, game/specs
 
 import io
 import ./change { Change }
@@ -12,9 +12,9 @@ import ./puzzles { Winnable }
 import ./referee
 import ./screen
 import ./shelf
+import ./ten_yards
 import ./yard { Yard }
 import ./yard_file
-import ./ten_yards
 
 // A sitting's yards are the game's ten, and then the player's own, from this position on.
 const first_own = ten_yards.all.size
@@ -71,14 +71,13 @@ fn Game.obey(edit self, order: Command) -> Text {
   match (order, @place) {
     (:change(change), _) => @change(change)
     (:draft_edit(draft_edit), :draft) => @edit_draft(draft_edit)
-    (:keep(title), :draft) => @keep(title)
+    (:keep(title), :draft) | (:mirror(title), :yard(_)) => @keep(title)
     (:draft_edit(_) | :keep(_), :yard(_)) => "That only works in the draft. Type build or draft."
     (:play, _) => @play()
     (:look, _) => @look()
     (:hint, :yard(at)) => @hint(at)
     (:solution, :yard(at)) => screen.solution(@attempts[at].puzzle)
     (:next, :yard(at)) => @go_to(at + 2)
-    (:mirror(title), :yard(at)) => @mirror(title, at)
     (:hint | :solution | :next | :mirror(_), :draft) => "That doesn't work in the draft."
     (:yards, _) => @list_yards()
     (:yard(number), _) => @go_to(number)
@@ -122,85 +121,6 @@ fn Game.edit_draft(edit self, draft_edit: DraftEdit) -> Text {
   draft_edit.apply(edit plan) catch refusal { return refusal.message }
 
   screen.overview(plan)
-}
-
-fn Game.keep(edit self, title: VisibleTitle) -> Text {
-  proved require @place is :draft
-  claim is_obeyed(:keep(title), old self, self)
-
-  // A draft that wins is confirmed exactly when it's saved, and a refusal changes nothing.
-  claim if @file is not none and wins((old self).plan()) { shelf.save called }
-  claim if @file is not none { result.starts_with("Kept") == (shelf.save returned _) }
-  claim if result.starts_with("Kept") {
-    is_kept(title, (old self).plan().yard, old self, self)
-  } else {
-    identical(self, old self)
-  }
-
-  claim before shelf.save(_, saved) {
-    saved.title == title and identical(saved.yard, (old self).plan().yard)
-  }
-
-  puzzle = puzzles.from_plan(title, @plan()) else return "Only a draft whose plan wins can be kept."
-  @add_own(puzzle)
-}
-
-fn Game.mirror(edit self, title: VisibleTitle, at: Size) -> Text {
-  proved require @place == :yard(at)
-  claim is_obeyed(:mirror(title), old self, self)
-
-  // An image that wins is confirmed exactly when it's saved, and a refusal changes nothing.
-  claim if @file is not none and wins((old self).flipped(at)) { shelf.save called }
-  claim if @file is not none { result.starts_with("Kept") == (shelf.save returned _) }
-  claim if result.starts_with("Kept") {
-    is_kept(title, (old self).flipped(at).yard, old self, self)
-  } else {
-    identical(self, old self)
-  }
-
-  claim before shelf.save(_, saved) {
-    saved.title == title and identical(saved.yard, (old self).flipped(at).yard)
-  }
-
-  image = puzzles.mirror_image(title, @attempts[at].puzzle)
-    else return "Not kept, because knocks still turn right, so the flipped solution loses."
-  @add_own(image)
-}
-
-// Saves an own yard, and then adds it to the sitting or replaces the one with its title.
-fn Game.add_own(edit self, puzzle: Winnable) -> Text {
-  // No yard in the file is lost, unless it's one of this sitting's own, and has this title.
-  claim before yard_file.write(written) {
-    last yard_file.read returned found and every at, was in found {
-      (at < written.size and written[at] == was)
-        or (was.title == puzzle.title and (old self).owns(was))
-    }
-  }
-
-  title = puzzle.title
-  own = @attempts[first_own..]
-  at = first_own + (own.find_where(attempt => attempt.puzzle.title == title) else own.size)
-  if @file is some(file) {
-    shelf.save(file, puzzle, known: @attempts.get(at)?.puzzle) catch e {
-      return match e {
-        io.Error(cause) => "Not kept, because the file can't be saved: {cause.reason}."
-        yard_file.Flaw(flaw) =>
-          "Not kept, because the file now has a mistake on line {flaw.line_number}."
-        shelf.TitleTaken(_) =>
-          "Not kept, because the file now has a different yard with that title."
-        shelf.NotUndone(_) =>
-          "Not kept, because the disk is failing. It may be in the file even so."
-      }
-    }
-  }
-
-  if at < @attempts.size {
-    @attempts[at] = Attempt(puzzle)
-  } else {
-    @attempts.push(Attempt(puzzle))
-  }
-
-  "Kept as yard {at + 1}: {title}"
 }
 
 fn Game.play(edit self) -> Text {

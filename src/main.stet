@@ -6,7 +6,7 @@ import ./game { Game }
 import ./yard_file { Flaw }
 
 // Only keep and mirror write anything, so starting never touches a file, however bad it is.
-claim never uses files except [files.read, game.Game.keep, game.Game.mirror]
+claim never uses files except [files.read, game.Game.keep]
 
 // The game gets each line exactly as it was typed.
 claim before game.Game.respond(_, line) {

@@ -4,19 +4,23 @@ part of game
 
 spec fn is_obeyed(order: Command, before: Game, after: Game) -> Bool {
   draft_obeys(order, before, after) and match (order, before.place) {
-    (:keep(title), :draft) if wins(before.plan()) =>
-      is_kept_if_saved(title, before.plan().yard, before, after)
-    (:mirror(title), :yard(at)) if wins(before.flipped(at)) =>
-      is_kept_if_saved(title, before.flipped(at).yard, before, after)
+    (:keep(title), :draft) | (:mirror(title), :yard(_)) if wins(before.plan_to_keep()) =>
+      is_kept_if_saved(title, before.plan_to_keep().yard, before, after)
     else => yards_obey(order, before, after)
   }
 }
 
-// A yard's solution in its mirror image. The player's plan has no part in it.
-spec fn Game.flipped(self, at: Size) -> Plan {
+// `keep` takes the draft's plan. `mirror` takes the yard's solution in its mirror image, and the
+// player's plan has no part in that.
+spec fn Game.plan_to_keep(self) -> Plan {
+  :yard(at) = @place else return @plan()
   puzzle = @attempts[at].puzzle
   (puzzle.solved() else Plan(puzzle.yard)).mirrored()
 }
+
+// The claims tell success by the reply, since that's all that the player has to go by. A flag
+// beside it could be right while its words were wrong.
+spec fn confirms(reply: Str) -> Bool { reply.starts_with("Kept") }
 
 // Only a file can make it fail.
 spec fn is_kept_if_saved(title: Str, yard: Yard, before: Game, after: Game) -> Bool {
