@@ -60,10 +60,6 @@ pub fn parse(line: [u8]) -> Command {
   claim if succeeds and result is :keep(title) { is_title_after("keep", line, title) }
   claim if succeeds and result is :mirror(title) { is_title_after("mirror", line, title) }
 
-  // A title keeps its case and its spaces, so it's read from the line itself.
-  if after_keyword("keep", line) is some(rest) { return :keep(parse_visible_title(rest)) }
-  if after_keyword("mirror", line) is some(rest) { return :mirror(parse_visible_title(rest)) }
-
   lower = line.utf8_lossy().lower_ascii()
   match lower.words().list() {
     ["throw", day, heading] =>
@@ -94,6 +90,10 @@ pub fn parse(line: [u8]) -> Command {
     ["next"] => :next
     ["build"] => :build
     ["draft"] => :draft
+    // A title keeps its case and its spaces, so it's read from the line itself.
+    ["keep", ..] if after_keyword("keep", line) is some(rest) => :keep(parse_visible_title(rest))
+    ["mirror", ..] if after_keyword("mirror", line) is some(rest) =>
+      :mirror(parse_visible_title(rest))
     ["rules"] => :rules
     ["help"] => :help
     ["quit"] => :quit
