@@ -5,7 +5,6 @@ import ./history
 import ./plan { Plan }
 import ./referee
 import ./yard { Yard }
-import ./ten_yards
 
 pub data Puzzle {
   title: Text,
