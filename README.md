@@ -1,27 +1,61 @@
 # Catch It Last Tuesday
 
-A time travel puzzle for the terminal. Your friend was in the yard last Tuesday, and you have the
-ball now. Aim it through hoops that change the day, place deflectors, and declare when its future
-copies will appear. Copies that meet knock each other aside. You win if the ball is caught in a
-history that agrees with itself. There are ten yards, from a single hop to a ball that nobody threw.
+This is a time travel puzzle for the terminal. Your friend was in the yard last Tuesday, the 9th,
+and you have the ball now. You aim it through hoops that change the day, place deflectors, and
+declare when its copies from the future will appear. Copies that meet knock each other aside. You
+win if the ball is caught in a history that agrees with itself.
+
+The game comes with ten yards, from a single hop to a ball that sends itself, and that nobody threw.
+You can also build yards of your own, mirror a yard to make a new one, and share them with other
+players in a plain text file.
+
+## Playing
+Build the game and start it from the top of this project:
 
     stet build
     tmp/main
 
-It reads a command from each line. Type `help` for the commands, `rules` for how the ball moves, and
-`hint` or `solution` if you're stuck. This is the first yard, where X sends a ball 7 days back:
+It shows the first yard, and then reads a command from each line:
 
-       a b c d e f g
-    3  . T . X . C .
+         a b c d e f g     T  you, who can throw on Fri 12, Sat 13 or Sun 14
+      1  . . . . . . .     C  the catcher, who is only here on Tue 9
+      2  . . . . . . .     X  a hoop, 7 days back
+      3  . T . X . C .
+      4  . . . . . . .
+      5  . . . . . . .
 
-And this wins it:
+A ball rolls one square a day. If you throw it east on the 12th, it goes into the hoop on the 14th,
+so it came out on the 7th. Type that throw, declare that arrival, and play out the days:
 
     throw 12 east
     declare 7 X east
     play
 
-`play` draws each day, tells what happened, says which arrivals were really sent, and gives the
-verdict: won, missed, or rejected at its earliest contradiction.
+The game draws each day. Then it tells what happened, says which arrivals were really sent, and
+gives its verdict:
+
+    Sun 7   Ball 2 comes out of hoop X heading east, from the future.
+    Tue 9   Ball 2 is caught.
+    Fri 12  Ball 1 is thrown east.
+    Sun 14  Ball 1 goes into hoop X heading east, bound for Sun 7.
+
+    Arrivals from the future:
+      Sun 7, hoop X heading east: declared, and sent on Sun 14
+
+    The ball reaches the catcher.
+    YOU WIN! This history agrees with itself.
+    Type next for the next yard.
+
+If you throw on the 13th instead, nothing sends the ball that you declared. The history is rejected
+at its earliest contradiction:
+
+    REJECTED. The earliest contradiction is on Sun 7.
+    A ball comes out of hoop X heading east, but none goes in that way on Sun 14.
+
+A history that agrees with itself but has no catch gets the third verdict, `MISSED`.
+
+Type `help` for the commands, `rules` for how the ball moves, and `hint` or `solution` if you're
+stuck.
 
 ## Your own yards
 `build` copies the yard that you're in, and your plan for it, into a draft, replacing any earlier
@@ -65,7 +99,9 @@ that's the yard that's replaced, and any draft is left as it was.
 Knocks always turn right, so a solution that relies on one can lose when it's flipped. Such a yard
 has no mirror image, and `mirror` is refused. Of the game's ten, that's so for yards 9 and 10.
 
-### The file
+### Saving and sharing
+To save your yards, start the game with the name of a file:
+
     tmp/main my.yards
 
 This loads your own yards from my.yards, in order, and saves each `keep` or `mirror` there before
