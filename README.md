@@ -146,25 +146,39 @@ limits to that.
   yard may stay in the file, or the other sitting's identical yard may go from it. The game holds no
   lock from a save to its undoing.
 
-## What's proved
-These hold for every yard and every plan, unless the program panics, which no test has seen it do.
+## What's proved, and what's only tested
+Each topic below is sorted by how sure you can be of it.
 
-They share two gaps, which are only tested. One is telling which command you typed, and which
-titles to refuse. The other is the file: that a save goes to the file you named, that it reads and
-writes the yards' text rightly, and that they all load again. So the rules for keeping and mirroring
-are about the yards in a sitting, which is one run of the game.
+- What's **proved** holds for every yard and every plan, unless the program panics, which no test
+  has seen it do. The proofs assume that one function returns: `calendar.name`, which names a day.
+- What's **checked** is tested by the game itself, each time that it could go wrong.
+- What's **only tested** has been tried on examples, or compared with a separate, simple model.
 
+To see for yourself, run `stet prove --thorough`, and then `stet test --thorough --scripts`.
+
+The proofs have two gaps in common, which are telling [what you typed](#commands-and-titles) and
+handling [the file](#the-file). So the rules for keeping and mirroring are about the yards in a
+sitting, which is one run of the game.
+
+### How balls move
+These are proved:
 - **The days.** Each ball that's still in play rolls exactly once a day, up to day 28. The throw and
   each declared arrival appear exactly once, on their day, at their square and with their heading.
   So does a ball that's sent forward, unless that's past day 28. Nothing else appears or rolls.
-- **A roll.** A ball moves one square, or leaves at the edge. It's knocked exactly when it rolls
-  onto the same square as another or trades squares with it, and then both turn right. After that, a
-  deflector turns it as a mirror would, and a post reverses it. Water and the thrower stop it, a
-  hoop changes only its day, and it's caught exactly when it reaches the catcher last Tuesday. Any
-  other ball rolls on. A ball doesn't roll on the day that it's thrown or comes out of a hoop, so
-  nothing knocks it then, even on its own square.
+- **A roll.** A ball moves one square, or leaves at the edge. A deflector turns it as a mirror
+  would, and a post reverses it. Water and the thrower stop it, a hoop changes only its day, and
+  it's caught exactly when it reaches the catcher last Tuesday. Any other ball rolls on.
+- **A knock.** A ball is knocked exactly when it rolls onto the same square as another or trades
+  squares with it. Both then turn right, before their squares act on them. A ball doesn't roll on
+  the day that it's thrown or comes out of a hoop, so nothing knocks it then, even on its square.
 - **Copies never merge.** On no day do two balls in play have the same square and heading, and no
   two ever go back to make the same arrival.
+
+It's only tested that these are the intended rules. Every move and the whole verdict are compared
+with the model on 10,000 random yards, with the player's deflectors among them.
+
+### The reply to `play`
+These are proved:
 - **The verdict.** A history agrees with itself when each declared arrival matches exactly one
   departure into the past in day, hoop and direction, and each such departure matches exactly one
   arrival. It's rejected exactly when it doesn't agree, and wins exactly when it agrees and a ball
@@ -172,75 +186,97 @@ are about the yards in a sitting, which is one run of the game.
 - **The contradiction** in a rejection is real, and none comes before it by day, then hoop, then
   direction. The list of arrivals is made from the same count, which has each arrival that was
   declared or sent, once and in that order.
-- **The closing words** of `play` say rightly whether there was a catch, give that verdict, and for
-  a rejection name the contradiction's day.
-- **The solution of each of the ten yards** wins, starting from an empty plan. For own yards, that's
-  checked, as below.
-- **Changes to a plan.** A change is accepted exactly when the rules allow it. It then alters what
-  it names and nothing else, and one that's refused leaves the plan as it was. A plan never has more
-  deflectors than the yard gives, or one that's off the grass. Each of its arrivals is declared
-  once, at a hoop that sends back.
-- **Edits to the draft.** `put` and `allow` are accepted exactly when the rules allow them, and one
-  that's refused changes nothing. `put` alters its square, and leaves grass where the thrower, the
-  catcher or that hoop stood. A declaration stays exactly if its hoop is still there and sends back.
-  `allow` alters only the number of deflectors. No edit leaves a plan that breaks the limits above.
-- **Keeping.** The draft is kept exactly when its plan wins and, if there's a file, the save reports
-  success. The kept yard has the draft's picture, hoops and number of deflectors, and starts unwon
-  with an empty plan. It replaces the own yard with that title, or else comes last, so no two own
-  yards share a title. No other yard in the sitting changes, and none does if `keep` is refused.
-  That your plan becomes its solution is only tested.
-- **Mirroring.** Outside the draft, the current yard's mirror image is kept exactly when its flipped
-  solution wins and, if there's a file, the save reports success. Each piece is on the opposite
-  square, deflectors have the other slant, and the hoops' letters and days and the number of
-  deflectors are the same. It joins the sitting as a kept draft does. Your place and the draft stay
-  as they were. Flipping a picture and its moves twice gives them back. That the new yard's solution
-  is those flipped moves is only tested, and so is what a second `mirror` gives.
-- **Titles.** The game gets each line's bytes as they were read. If it takes a line as `keep` or
-  `mirror`, the rest of that line is UTF-8, and the title is exactly that text, trimmed.
-- **Other yards in the file.** The list of yards that a save writes out has each one that it has
-  just read, unchanged and in its place. The only one that it may replace has the title being saved,
-  and is the same as one of this sitting's own. That a save is refused no more often than it should
-  be, that sittings take turns, and undoing a save that failed are only tested.
+- **The closing words** say rightly whether there was a catch, give that verdict, and for a
+  rejection name the contradiction's day.
+
+These are only tested:
+- **The rest of the reply,** and how it's put together, match the model for plans that are typed
+  into thousands of random yards. That covers the pictures, the diary, the wording of the list of
+  arrivals, the explanation of a contradiction, and the count of balls that were never thrown.
+- **A win** is always a catch of the thrown ball, however many hoops later, and never of one from
+  nowhere.
+- **Days** get the right names.
+
+### Plans and the draft
+These are proved:
+- **A change to a plan** is accepted exactly when the rules allow it. It then alters what it names
+  and nothing else, and one that's refused leaves the plan as it was.
+- **An edit to the draft** is accepted exactly when the rules allow it, and one that's refused
+  changes nothing. `put` alters its square, and leaves grass where the thrower, the catcher or that
+  hoop stood. A declaration stays exactly if its hoop is still there and sends back. `allow` alters
+  only the number of deflectors.
+- **A plan's limits** hold after any change or edit. It never has more deflectors than the yard
+  gives, or one that's off the grass. Each arrival is declared once, at a hoop that sends back.
 - **A sitting.** A yard becomes won exactly when you `play` it and win, and then it stays won. Its
   plan changes only when you make an accepted change in that yard. The exception to both is a yard
   that `keep` or `mirror` replaces, which starts afresh. `build` copies the current yard and plan
-  into the draft, which then changes only by what's accepted there. A line that isn't understood
-  changes nothing. Nothing but `keep` and `mirror` writes to a file.
+  into the draft, which then changes only by what's accepted there.
 
-## What's checked when a yard is made or edited
-Its thrower and hoops stand on their own squares, and no two hoops share a letter. The proofs rely
-on this. The ten yards are made when the program is built, so a picture that breaks it won't build.
+It's only tested that these are the intended edits, by comparing thousands of random ones with a
+model.
 
-Each time that a yard is kept, mirrored or loaded, the lines of its solution are read by the game's
-parser and played from an empty plan. A sitting can't hold a yard unless they win.
+### Yards and their solutions
+It's proved that the solution of each of the ten yards wins, starting from an empty plan.
 
-Each title that's typed is checked for a character that can be seen. `keep` and `mirror` can't be
+These are checked:
+- **An own yard's solution** is read by the game's parser and played from an empty plan, each time
+  that the yard is kept, mirrored or loaded. A sitting can't hold a yard unless that wins.
+- **A yard that's made or edited** has its thrower and hoops on their own squares, and no two hoops
+  share a letter. The proofs rely on this. The ten yards are made when the program is built, so a
+  picture that breaks it won't build.
+
+These are only tested:
+- **A picture** is turned into the right yard.
+- **Typing what `solution` prints** wins, whatever was tried before.
+- **Without a knock,** the first five yards have just one answer, and the last five have none.
+
+### Keeping and mirroring
+These are proved:
+- **Keeping.** The draft is kept exactly when its plan wins and, if there's a file, the save reports
+  success. The kept yard has the draft's picture, hoops and number of deflectors.
+- **Mirroring.** Outside the draft, the current yard's mirror image is kept exactly when its flipped
+  solution wins and, if there's a file, the save reports success. Each piece is on the opposite
+  square, deflectors have the other slant, and the hoops' letters and days and the number of
+  deflectors are the same. Flipping a picture and its moves twice gives them back.
+- **The new yard** starts unwon with an empty plan. It replaces the own yard with that title, or
+  else comes last, so no two own yards share a title. Your place, the draft and the sitting's other
+  yards stay as they were, and a refusal changes no yard in the sitting.
+
+These are only tested:
+- **A kept yard's solution** is the draft's plan. Thousands of random keeps are compared with a
+  model.
+- **A mirror image** shows the flipped solution, and can be mirrored in turn, which gives back the
+  first yard and its solution's moves. Hundreds of winning yards, with and without knocks, are
+  compared with the model's flip.
+
+### Commands and titles
+These are proved:
+- **A title.** The game gets each line's bytes as they were read. If it takes a line as `keep` or
+  `mirror`, the rest of that line is UTF-8, and the title is exactly that text, trimmed.
+- **A line that isn't understood** changes nothing.
+
+It's checked that each typed title has a character that can be seen. `keep` and `mirror` can't be
 given one that has none.
 
-## What's only tested
-- Turning a picture into a yard, a typed line into a command, and a day into its name.
-- The rest of the reply to `play`, and putting it together: the pictures, the diary, the wording of
-  the tally as a list of arrivals, the explanation of a contradiction, and the count of balls that
-  were never thrown. Plans in thousands of random yards are typed into the game, and each of these
-  is compared with what a separate model says.
-- That the rules in the claims are the intended ones. Every move and the whole verdict are compared
-  with that model on 10,000 random yards, with the player's deflectors among them.
-- That a win is always a catch of the thrown ball, however many hoops later, and never of one from
-  nowhere.
-- That typing what `solution` prints wins, whatever was tried before.
-- That the first five yards have just one answer without a knock, and the last five have none.
-- That the edits in the claims are the intended ones, and that a kept yard's solution is the draft's
-  plan. Thousands of random edits and keeps are compared with a separate model.
-- That a mirror image shows the flipped solution, and that it can be mirrored in turn, which gives
-  back the first yard and its solution's moves. Hundreds of winning yards, with and without knocks,
-  are compared with the model's flip.
-- The file: that a kept yard comes back the same, on over a thousand random yards, and that each
-  kind of mistake is refused at its line, on examples.
-- Saving: a failure at each step, a kill, a power cut, four sittings that keep or mirror at once,
-  two that want one title, and one that saves while another's save is undone, on a simulated
-  machine.
-- Which saves are refused for a different yard in the file. Three sittings and an editor take 1,500
-  random turns, and each save's outcome and the file's bytes are compared with a model's.
-- That a title comes back from the file as it was typed, or is refused if it isn't UTF-8, on 300
-  random ones. Which titles count as blank, on examples.
-- The other replies, moving between yards, and reading and printing lines, on examples.
+These are only tested, on examples:
+- **The parser** tells which command you typed, and which titles to refuse, such as blank ones.
+- **The game** reads and prints lines, moves between yards and words its other replies rightly.
+
+### The file
+These are proved:
+- **Only `keep` and `mirror`** write to a file.
+- **Other yards stay.** The list of yards that a save writes out has each one that it has just read,
+  unchanged and in its place. The only one that it may replace has the title being saved, and is the
+  same as one of this sitting's own.
+
+These are only tested:
+- **A save** goes to the file that you named, and all the yards there load again.
+- **The yards' text** is read and written rightly. Over a thousand random yards come back the same,
+  and each kind of mistake is refused at its line, on examples.
+- **A title** comes back as it was typed, or is refused if it isn't UTF-8, on 300 random ones.
+- **A save is refused no more often than it should be** for a different yard in the file. Three
+  sittings and an editor take 1,500 random turns, and each save's outcome and the file's bytes are
+  compared with a model's.
+- **Sittings take turns, and a failed save is undone,** within [the limits above](#if-a-save-fails).
+  A simulated machine tries a failure at each step, a kill, a power cut, four sittings that keep or
+  mirror at once, two that want one title, and one that saves while another's save is undone.
